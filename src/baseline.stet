@@ -1,0 +1,52 @@
+// An earlier survey, as the archive gives it, and as a crawler would meet it from either end.
+import json { Json }
+import time
+import ./observations { Entry, Grade, Hour, Name }
+
+// A true distance along a tunnel, in centimetres.
+pub type Distance = Int where 0 <= it <= 1_000_000_000
+
+pub data KnownSidePipe { cm: Distance, clock: Hour }
+pub data KnownCrack { id: Text, cm: Distance, grade: Grade, clock: Hour? = none }
+
+// Distances are from the upstream manhole, and clock positions are as seen looking downstream. The
+// lists may be in any order.
+pub data Baseline is Json {
+  tunnel: Name,
+  date: time.Date,
+  length_cm: Distance,
+  joints: List<Distance>,
+  side_pipes: List<KnownSidePipe>,
+  cracks: List<KnownCrack>,
+}
+  where joints.all(cm => cm <= length_cm)
+      and side_pipes.all(pipe => pipe.cm <= length_cm)
+      and cracks.all(crack => crack.cm <= length_cm), "has something beyond the end of the tunnel"
+
+pub type LandmarkKind = joint | side_pipe(Hour) | manhole
+pub data Landmark { cm: Int, kind: LandmarkKind }
+
+// Converts a distance from the upstream manhole to one from the crawler's entry, or back again.
+pub fn Baseline.turn(self, cm: Int, entry: Entry) -> Int {
+  match entry {
+    :upstream => cm
+    :downstream => @length_cm - cm
+  }
+}
+
+// The same for a clock position. Facing the other way swaps left and right.
+pub fn turn_clock(clock: Hour, entry: Entry) -> Hour {
+  if entry is :upstream or clock == 12 { clock } else { 12 - clock }
+}
+
+// The landmarks in the order that a crawler would pass them, ending with the far manhole.
+pub fn Baseline.landmarks_from(self, entry: Entry) -> List<Landmark> {
+  var landmarks = @joints.map(cm => Landmark { cm: @turn(cm, entry), kind: :joint })
+  for pipe in @side_pipes {
+    kind = LandmarkKind.side_pipe(turn_clock(pipe.clock, entry))
+    landmarks.push(Landmark { cm: @turn(pipe.cm, entry), kind })
+  }
+
+  landmarks.push(Landmark { cm: @length_cm, kind: :manhole })
+  landmarks.sorted_by(landmark => landmark.cm)
+}
