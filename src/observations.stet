@@ -58,3 +58,6 @@ pub fn RunId.label(self) -> Text { "{@tunnel}.{@date}.{@run}.{@entry.name}" }
 pub fn Crack.is_severe(self) -> Bool { @grade >= 4 }
 
 pub fn Sight.ends_run(self) -> Bool { self is :manhole | :abandoned }
+
+// Whether two sightings could be of the same place on the wall. Crawlers roll a little.
+pub fn are_close(a: Hour, b: Hour) -> Bool { (a - b).abs() is 0 | 1 | 11 }
