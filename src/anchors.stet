@@ -1,0 +1,54 @@
+// An alignment as a way to place things: the points where a run is tied to the earlier survey.
+import ./alignment { Match }
+import ./baseline { Landmark }
+import ./observations { Observation, Sight }
+
+// Stands for the entry manhole where a position in a list of observations is expected.
+pub const entry = -1
+
+// The cable read `reading` at a landmark that's really `cm` from the entry.
+pub data Anchor { observation: Int, reading: Int, cm: Int }
+
+pub fn of(matches: [Match], landmarks: [Landmark], seen: [Observation]) -> List<Anchor> {
+  var anchors: List<Anchor> = [Anchor { observation: entry, reading: 0, cm: 0 }]
+  for pair in matches {
+    Match { landmark, observation } = pair
+    anchors.push(Anchor { observation, reading: seen[observation].cm, cm: landmarks[landmark].cm })
+  }
+
+  anchors
+}
+
+// Whether at least half of each kind of landmark that the crawler saw was matched. Joints alone
+// would match in almost any tunnel, and from either end.
+pub fn are_convincing(matches: [Match], seen: [Observation]) -> Bool {
+  is_half_matched(matches, seen, sight => sight is :joint)
+    and is_half_matched(matches, seen, sight => sight is :side_pipe(_))
+    and is_half_matched(matches, seen, sight => sight is :manhole)
+}
+
+fn is_half_matched(matches: [Match], seen: [Observation], is_of_kind: fn(Sight) -> Bool) -> Bool {
+  2 * matches.count(pair => is_of_kind(seen[pair.observation].sight))
+    >= seen.count(observation => is_of_kind(observation.sight))
+}
+
+// Where something is, in centimetres from the entry. It's between `low` and `high`, which are far
+// apart if the cable slipped nearby, and `cm` is the best guess.
+pub data Place { cm: Int, low: Int, high: Int }
+
+// Measures an observation from the anchors on both sides of it.
+pub fn place(anchors: [Anchor], observation: Size, reading: Int) -> Place {
+  next = anchors.partition_point(anchor => anchor.observation < observation)
+  before = anchors[next - 1]
+  forward = before.cm + (reading - before.reading)
+  after = anchors.get(next) else return Place { cm: forward, low: forward, high: forward }
+  backward = after.cm - (after.reading - reading)
+
+  // The shorter measurement has had less chance to slip.
+  is_before_nearer = (reading - before.reading).abs() <= (after.reading - reading).abs()
+  Place {
+    cm: if is_before_nearer { forward } else { backward },
+    low: min(forward, backward),
+    high: max(forward, backward),
+  }
+}

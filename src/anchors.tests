@@ -1,0 +1,27 @@
+import ./samples { joint, manhole, side_pipe }
+
+// The cable gained 80 cm between the joints at 1 m and 4 m.
+const slipped: List<Anchor> = [
+  Anchor { observation: entry, reading: 0, cm: 0 },
+  Anchor { observation: 1, reading: 100, cm: 100 },
+  Anchor { observation: 4, reading: 480, cm: 400 },
+]
+
+test "a place is exact where the cable held, and a range where it slipped" {
+  expect place(slipped, 0, 30) == Place { cm: 30, low: 30, high: 30 }
+  expect place(slipped, 2, 200) == Place { cm: 200, low: 120, high: 200 }
+  expect place(slipped, 3, 450) == Place { cm: 370, low: 370, high: 450 }
+  expect place(slipped, 5, 500) == Place { cm: 420, low: 420, high: 420 }
+}
+
+fn matching(observations: [Size]) -> List<Match> {
+  observations.map(observation => Match { landmark: observation, observation })
+}
+
+test "matching joints don't make up for the wrong side pipes or the wrong length" {
+  seen = [joint(1, 100), joint(2, 200), side_pipe(3, 250, 3), manhole(4, 300)]
+  expect are_convincing(matching([0, 2, 3]), seen)
+  expect not are_convincing(matching([2, 3]), seen)
+  expect not are_convincing(matching([0, 1, 3]), seen)
+  expect not are_convincing(matching([0, 1, 2]), seen)
+}
