@@ -1,0 +1,103 @@
+// Which parts of a tunnel a crawler is known to have covered.
+//
+// Either the cable or the alignment could be wrong, so a stretch counts only if both vouch for it.
+// It lies between two matched landmarks, and the readings reach past it even at their worst.
+import ./alignment
+import ./anchors { Anchor, entry }
+import ./cable
+import ./observations { Observation }
+
+// From observation `first` to observation `last`, the crawler's view and its upload were unbroken.
+pub data View { first: Int, last: Int }
+
+// In centimetres from the entry, including both ends.
+pub data Stretch { from: Int, to: Int, view: View }
+
+pub fn stretches(seen: [Observation], tied: [Anchor], length: Int) -> List<Stretch> {
+  claim every stretch in result { was_covered(stretch, seen, tied, length) }
+
+  views(seen).filter_map(view => stretch_in(view, seen, tied, length))
+}
+
+fn views(seen: [Observation]) -> List<View> {
+  claim every view in result { is_unbroken(view, seen) }
+
+  var found = List<View>(), first = entry
+  for at in 0..seen.size {
+    invariant entry <= first < at
+    invariant every view in found { is_unbroken(view, seen) }
+    invariant every i in first + 1..at { saw_way_to(seen, i) }
+
+    if not alignment.follows_on(seen, at) { first = at }
+    is_last = at + 1 == seen.size or not alignment.follows_on(seen, at + 1)
+    if is_last { found.push(View { first, last: at }) }
+  }
+
+  found
+}
+
+fn stretch_in(view: View, seen: [Observation], tied: [Anchor], length: Int) -> Stretch? {
+  proved require is_unbroken(view, seen)
+  claim if result is some(stretch) { was_covered(stretch, seen, tied, length) }
+
+  first_anchor = try tied.get(tied.partition_point(anchor => anchor.observation < view.first))
+  last_anchor = try tied.get(tied.partition_point(anchor => anchor.observation <= view.last) - 1)
+  if first_anchor.observation > view.last or last_anchor.observation < view.first { return none }
+
+  latest_start = if view.first == entry {
+    0
+  } else {
+    seen[view.first].cm + cable.max_error(seen[view.first].cm)
+  }
+
+  end = seen[view.last]
+  earliest_end = if end.sight is :manhole { length } else { end.cm - cable.max_error(end.cm) }
+
+  from = max(first_anchor.cm, latest_start)
+  to = min(last_anchor.cm, earliest_end)
+  if from < to { Stretch { from, to, view } } else { none }
+}
+
+pub spec fn was_covered(
+  stretch: Stretch,
+  seen: [Observation],
+  tied: [Anchor],
+  length: Int,
+) -> Bool {
+  Stretch { from, to, view } = stretch
+  is_unbroken(view, seen)
+    // The landmarks say so.
+    and (any anchor in tied {
+      view.first <= anchor.observation <= view.last and anchor.cm <= from
+    })
+    and (any anchor in tied {
+      view.first <= anchor.observation <= view.last and to <= anchor.cm
+    })
+    // So does the cable, wherever the crawler could really have been at the view's two ends.
+    and (every cm: Int {
+      if could_be_at(cm, view.first, seen, length) { cm <= from }
+    })
+    and (every cm: Int {
+      if could_be_at(cm, view.last, seen, length) { to <= cm }
+    })
+}
+
+spec fn could_be_at(cm: Int, observation: Int, seen: [Observation], length: Int) -> Bool {
+  if observation < 0 or observation >= seen.size { return cm == 0 }
+  reading = seen[observation].cm
+  50 * ((cm - reading).abs() - 300) <= reading.abs()
+    and if seen[observation].sight is :manhole { cm == length }
+}
+
+spec fn is_unbroken(view: View, seen: [Observation]) -> Bool {
+  entry <= view.first <= view.last
+    and 0 <= view.last < seen.size
+    and every i in view.first + 1..=view.last { saw_way_to(seen, i) }
+}
+
+// No observation is missing just before this one, and the camera could see on the way to it.
+spec fn saw_way_to(seen: [Observation], at: Int) -> Bool {
+  0 <= at < seen.size
+    and seen[at].seq == (if at == 0 { 1 } else { seen[at - 1].seq + 1 })
+    and if at > 0 { seen[at - 1].sight is not :view_lost }
+}
