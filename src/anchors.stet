@@ -1,6 +1,7 @@
 // An alignment as a way to place things: the points where a run is tied to the earlier survey.
 import ./alignment { Match }
 import ./baseline { Landmark }
+import ./cable
 import ./observations { Observation, Sight }
 
 // Stands for the entry manhole where a position in a list of observations is expected.
@@ -41,7 +42,12 @@ pub fn place(anchors: [Anchor], observation: Size, reading: Int) -> Place {
   next = anchors.partition_point(anchor => anchor.observation < observation)
   before = anchors[next - 1]
   forward = before.cm + (reading - before.reading)
-  after = anchors.get(next) else return Place { cm: forward, low: forward, high: forward }
+  after = anchors.get(next) else {
+    // Nothing shows how much the cable has stretched since the last anchor.
+    spread = cable.usual_error(reading - before.reading)
+    return Place { cm: forward, low: forward - spread, high: forward + spread }
+  }
+
   backward = after.cm - (after.reading - reading)
 
   // The shorter measurement has had less chance to slip.

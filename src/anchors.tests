@@ -11,7 +11,11 @@ test "a place is exact where the cable held, and a range where it slipped" {
   expect place(slipped, 0, 30) == Place { cm: 30, low: 30, high: 30 }
   expect place(slipped, 2, 200) == Place { cm: 200, low: 120, high: 200 }
   expect place(slipped, 3, 450) == Place { cm: 370, low: 370, high: 450 }
-  expect place(slipped, 5, 500) == Place { cm: 420, low: 420, high: 420 }
+}
+
+test "past the last anchor, a place is less sure the further it is" {
+  expect place(slipped, 5, 500) == Place { cm: 420, low: 410, high: 430 }
+  expect place(slipped, 6, 5480) == Place { cm: 5400, low: 5290, high: 5510 }
 }
 
 fn matching(observations: [Size]) -> List<Match> {

@@ -1,0 +1,105 @@
+// Decides which of a run's cracks are ones that the earlier survey knew of.
+import ./anchors { Place }
+import ./baseline { KnownCrack }
+import ./cable
+import ./observations { Crack, Hour }
+
+// How far apart two surveys may put the same crack, once they're aligned.
+const tolerance_cm = 30
+
+// This keeps time and memory in proportion to the number of cracks, however crowded they are.
+const max_candidates_each_side = 64
+
+// A crack that the crawler saw.
+pub data Sighting { seq: Int, place: Place, crack: Crack }
+
+// Positions in the lists of known cracks and of sightings.
+data Candidate { known: Size, sighting: Size, difference: Int }
+
+// Returns the position of the sighting that each known crack matches, if any. The most alike are
+// matched first. Both lists are measured from the crawler's entry, and `known` is in that order.
+pub fn pair(known: [KnownCrack], sightings: [Sighting]) -> List<Size?> {
+  // Each old crack has at most one match, and no two have the same one.
+  claim result.size == known.size
+  claim every i, first in result {
+    every j, second in result {
+      if first is not none and first == second { i == j }
+    }
+  }
+
+  // A match is in the same place.
+  claim every i, partner in result {
+    if partner is some(at) { at < sightings.size and is_near(known[i], sightings[at], 30) }
+  }
+
+  var partners = List<Size?>.filled(known.size, none)
+  var is_taken = List.filled(sightings.size, false)
+  for candidate in candidates(known, sightings).sorted_by(each => each.difference) {
+    invariant partners.size == known.size and is_taken.size == sightings.size
+    invariant every i, partner in partners {
+      if partner is some(at) {
+        at < sightings.size and is_taken[at] and is_near(known[i], sightings[at], 30)
+      }
+    }
+
+    invariant every i, first in partners {
+      every j, second in partners {
+        if first is not none and first == second { i == j }
+      }
+    }
+
+    if partners[candidate.known] is not none or is_taken[candidate.sighting] { continue }
+    partners[candidate.known] = candidate.sighting
+    is_taken[candidate.sighting] = true
+  }
+
+  partners
+}
+
+fn candidates(known: [KnownCrack], sightings: [Sighting]) -> List<Candidate> {
+  claim every each in result {
+    each.known < known.size
+      and each.sighting < sightings.size
+      and is_near(known[each.known], sightings[each.sighting], 30)
+  }
+
+  var found = List<Candidate>()
+  for at, sighting in sightings {
+    nearest = known.partition_point(crack => crack.cm < sighting.place.cm)
+    first = max(0, nearest - max_candidates_each_side)
+    for i in first..min(known.size, nearest + max_candidates_each_side) {
+      if could_be(known[i], sighting, tolerance_cm) {
+        found.push(Candidate { known: i, sighting: at, difference: difference(known[i], sighting) })
+      }
+    }
+  }
+
+  found
+}
+
+fn could_be(known: KnownCrack, sighting: Sighting, margin: Int) -> Bool {
+  sighting.place.low - margin <= known.cm <= sighting.place.high + margin
+    and could_be_same_wall(known.clock, sighting.crack.clock)
+}
+
+fn could_be_same_wall(a: Hour?, b: Hour?) -> Bool {
+  if a is some(first) and b is some(second) { observations.are_close(first, second) } else { true }
+}
+
+// Distance counts most. The rest tells apart cracks that are within a few centimetres.
+fn difference(known: KnownCrack, sighting: Sighting) -> Int {
+  (known.cm - sighting.place.cm).abs()
+    + 5 * (known.grade - sighting.crack.grade).abs()
+    + if known.clock == sighting.crack.clock { 0 } else { 10 }
+}
+
+// Whether a known crack that has no match may have been seen all the same. It may have run into its
+// neighbour, or be a new-looking crack that a wrong alignment has put in the wrong place.
+pub fn has_lookalike(known: KnownCrack, all: [Sighting], unmatched: [Sighting]) -> Bool {
+  all.any(sighting => could_be(known, sighting, tolerance_cm))
+    or unmatched.any(sighting => could_be(known, sighting, cable.max_error(known.cm)))
+}
+
+pub spec fn is_near(known: KnownCrack, sighting: Sighting, margin: Int) -> Bool {
+  sighting.place.low - known.cm <= margin and known.cm - sighting.place.high <= margin
+}

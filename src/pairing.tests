@@ -1,0 +1,43 @@
+import ./baseline { Distance }
+import ./observations { Grade }
+
+fn known_at(cm: Distance, grade: Grade = 2, clock: Hour? = none) -> KnownCrack {
+  KnownCrack { id: "c{cm}", cm, grade, clock }
+}
+
+fn seen_at(cm: Int, grade: Grade = 2, clock: Hour? = none) -> Sighting {
+  Sighting { seq: 1, place: Place { cm, low: cm, high: cm }, crack: Crack { grade, clock } }
+}
+
+test "a crack matches within 30 cm" {
+  expect pair([known_at(100)], [seen_at(each(70, 130))]) == [0]
+  expect pair([known_at(100)], [seen_at(each(69, 131))]) == [none]
+}
+
+test "of two that could match, only the nearer does" {
+  expect pair([known_at(100)], [seen_at(80), seen_at(105)]) == [1]
+  expect pair([known_at(80), known_at(105)], [seen_at(100)]) == [none, 0]
+}
+
+test "ties leave neither crack out" {
+  expect pair([known_at(100), known_at(100)], [seen_at(100), seen_at(100)]) == [0, 1]
+}
+
+test "cracks at one distance are told apart by clock position, and then by grade" {
+  known = [known_at(100, clock: 12), known_at(100, clock: 6)]
+  expect pair(known, [seen_at(100, clock: 7), seen_at(100, clock: 1)]) == [1, 0]
+  expect pair(known, [seen_at(100, clock: 3)]) == [none, none]
+  expect pair([known_at(100, 1), known_at(108, 3)], [seen_at(105, 1), seen_at(112, 3)]) == [0, 1]
+}
+
+test "where the cable slipped, a crack may be anywhere in its range" {
+  sighting = Sighting { ..seen_at(200), place: Place { cm: 200, low: 120, high: 200 } }
+  expect pair([known_at(120)], [sighting]) == [0]
+}
+
+test "a lookalike is any crack on the spot, or an unmatched one within a slip of it" {
+  expect has_lookalike(known_at(100), [seen_at(120)], [])
+  expect not has_lookalike(known_at(100), [seen_at(200)], [])
+  expect has_lookalike(known_at(100), [seen_at(200)], [seen_at(200)])
+  expect not has_lookalike(known_at(100), [seen_at(500)], [seen_at(500)])
+}
