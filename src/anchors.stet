@@ -22,15 +22,15 @@ pub fn of(matches: [Match], landmarks: [Landmark], seen: [Observation]) -> List<
 
 // Whether at least half of each kind of landmark that the crawler saw was matched. Joints alone
 // would match in almost any tunnel, and from either end.
-pub fn are_convincing(matches: [Match], seen: [Observation]) -> Bool {
-  is_half_matched(matches, seen, sight => sight is :joint)
-    and is_half_matched(matches, seen, sight => sight is :side_pipe(_))
-    and is_half_matched(matches, seen, sight => sight is :manhole)
+pub fn are_convincing(anchors: [Anchor], seen: [Observation]) -> Bool {
+  is_half_matched(anchors, seen, sight => sight is :joint)
+    and is_half_matched(anchors, seen, sight => sight is :side_pipe(_))
+    and is_half_matched(anchors, seen, sight => sight is :manhole)
 }
 
-fn is_half_matched(matches: [Match], seen: [Observation], is_of_kind: fn(Sight) -> Bool) -> Bool {
-  2 * matches.count(pair => is_of_kind(seen[pair.observation].sight))
-    >= seen.count(observation => is_of_kind(observation.sight))
+fn is_half_matched(anchors: [Anchor], seen: [Observation], is_of_kind: fn(Sight) -> Bool) -> Bool {
+  2 * anchors.count(each => each.observation != entry and is_of_kind(seen[each.observation].sight))
+    >= seen.count(each => is_of_kind(each.sight))
 }
 
 // Where something is, in centimetres from the entry. It's between `low` and `high`, which are far

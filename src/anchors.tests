@@ -18,14 +18,14 @@ test "past the last anchor, a place is less sure the further it is" {
   expect place(slipped, 6, 5480) == Place { cm: 5400, low: 5290, high: 5510 }
 }
 
-fn matching(observations: [Size]) -> List<Match> {
-  observations.map(observation => Match { landmark: observation, observation })
+fn matching(observations: [Int]) -> List<Anchor> {
+  observations.map(observation => Anchor { observation, reading: 0, cm: 0 })
 }
 
 test "matching joints don't make up for the wrong side pipes or the wrong length" {
   seen = [joint(1, 100), joint(2, 200), side_pipe(3, 250, 3), manhole(4, 300)]
-  expect are_convincing(matching([0, 2, 3]), seen)
-  expect not are_convincing(matching([2, 3]), seen)
-  expect not are_convincing(matching([0, 1, 3]), seen)
-  expect not are_convincing(matching([0, 1, 2]), seen)
+  expect are_convincing(matching([entry, 0, 2, 3]), seen)
+  expect not are_convincing(matching([entry, 2, 3]), seen)
+  expect not are_convincing(matching([entry, 0, 1, 3]), seen)
+  expect not are_convincing(matching([entry, 0, 1, 2]), seen)
 }

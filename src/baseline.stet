@@ -50,3 +50,20 @@ pub fn Baseline.landmarks_from(self, entry: Entry) -> List<Landmark> {
   landmarks.push(Landmark { cm: @length_cm, kind: :manhole })
   landmarks.sorted_by(landmark => landmark.cm)
 }
+
+// The cracks as a crawler would see them, in the order that it would pass them.
+pub fn Baseline.cracks_from(self, entry: Entry) -> List<KnownCrack> {
+  claim every crack in @cracks {
+    any turned in result {
+      turned.id == crack.id and turned.grade == crack.grade and turned.cm == @turn(crack.cm, entry)
+    }
+  }
+
+  @cracks
+    .map(crack => KnownCrack {
+      ..crack,
+      cm: @turn(crack.cm, entry),
+      clock: crack.clock.map(clock => turn_clock(clock, entry)),
+    })
+    .sorted_by(crack => crack.cm)
+}

@@ -56,6 +56,17 @@ pub fn pair(known: [KnownCrack], sightings: [Sighting]) -> List<Size?> {
   partners
 }
 
+// The sightings that `pair` left without a match.
+pub fn unmatched(sightings: [Sighting], partners: [Size?]) -> List<Sighting> {
+  taken = Set.of(partners.filter_map(partner => partner))
+  var left = List<Sighting>()
+  for at, sighting in sightings {
+    if not taken.has(at) { left.push(sighting) }
+  }
+
+  left
+}
+
 fn candidates(known: [KnownCrack], sightings: [Sighting]) -> List<Candidate> {
   claim every each in result {
     each.known < known.size
@@ -95,9 +106,9 @@ fn difference(known: KnownCrack, sighting: Sighting) -> Int {
 
 // Whether a known crack that has no match may have been seen all the same. It may have run into its
 // neighbour, or be a new-looking crack that a wrong alignment has put in the wrong place.
-pub fn has_lookalike(known: KnownCrack, all: [Sighting], unmatched: [Sighting]) -> Bool {
+pub fn has_lookalike(known: KnownCrack, all: [Sighting], left_over: [Sighting]) -> Bool {
   all.any(sighting => could_be(known, sighting, tolerance_cm))
-    or unmatched.any(sighting => could_be(known, sighting, cable.max_error(known.cm)))
+    or left_over.any(sighting => could_be(known, sighting, cable.max_error(known.cm)))
 }
 
 pub spec fn is_near(known: KnownCrack, sighting: Sighting, margin: Int) -> Bool {

@@ -1,0 +1,104 @@
+import ./baseline { KnownSidePipe }
+import ./samples { crack, date, joint, manhole, side_pipe, survey_of }
+
+fn earlier() -> Baseline {
+  Baseline {
+    tunnel: "fleet",
+    date: date("2025-06-01"),
+    length_cm: 4000,
+    joints: [1000, 2000, 3000],
+    side_pipes: [KnownSidePipe { cm: 2500, clock: 2 }],
+    cracks: [
+      KnownCrack { id: "steady", cm: 500, grade: 3 },
+      KnownCrack { id: "mended", cm: 1500, grade: 2 },
+      KnownCrack { id: "growing", cm: 3300, grade: 1, clock: 3 },
+    ],
+  }
+}
+
+// The cable gains 150 cm just after the second joint.
+fn downhill() -> List<Observation> {
+  [
+    crack(1, 500, 2),
+    joint(2, 1000),
+    joint(3, 2000),
+    side_pipe(4, 2650, 2),
+    crack(5, 2850, 3, 9),
+    joint(6, 3150),
+    crack(7, 3450, 2, 3),
+    manhole(8, 4150),
+  ]
+}
+
+// The same from the other end, with a cable that loses 120 cm.
+fn uphill() -> List<Observation> {
+  [
+    crack(1, 700, 2, 9),
+    joint(2, 1000),
+    crack(3, 1300, 3, 3),
+    side_pipe(4, 1500, 10),
+    joint(5, 1880),
+    joint(6, 2880),
+    crack(7, 3380, 2),
+    manhole(8, 3880),
+  ]
+}
+
+fn summary(report: Report) -> Text {
+  report.findings.map(each => "{each.status.name} {each.id else "-"} {each.cm}").join(", ")
+}
+
+test "the findings are the same from either end, with the worse one first" {
+  survey = each(survey_of(downhill()), survey_of(uphill(), :downstream))
+  report = compare(survey, earlier())
+  expect summary(report) == "worse growing 3300, new - 2700, gone mended 1500, no_worse steady 500"
+  expect report.findings.map(each => each.clock) == [3, 9, none, none]
+  expect report.covered == [Span { from_cm: 0, to_cm: 4000 }] and report.warnings.is_empty()
+}
+
+test "what's beyond the end of an interrupted run is unseen" {
+  report = compare(survey_of(uphill()[..4], :downstream), earlier())
+  expect summary(report) == "worse growing 3300, new - 2700, unseen steady 500, unseen mended 1500"
+  expect report.covered == [Span { from_cm: 2830, to_cm: 4000 }]
+  expect report.warnings == [:incomplete]
+}
+
+test "a crack whose observation went missing is unseen" {
+  report = compare(survey_of(downhill().filter(each => each.seq != 7)), earlier())
+  expect summary(report) == "new - 2700, unseen growing 3300, gone mended 1500, no_worse steady 500"
+}
+
+test "nothing is gone if the crew named the wrong end" {
+  report = compare(survey_of(uphill(), :upstream), earlier())
+  expect report.warnings == [:poorly_aligned] and report.covered.is_empty()
+  expect not summary(report).contains("gone")
+}
+
+test "nothing is gone if an observation is disputed" {
+  report = compare(survey_of(downhill() + [joint(2, 1001)]), earlier())
+  expect report.warnings == [:disputed] and summary(report).contains("unseen mended")
+}
+
+test "an old crack isn't gone if a new one may be it" {
+  var seen = downhill()
+  seen[0] = crack(1, 700, 3)
+  expect summary(compare(survey_of(seen), earlier()))
+    == "worse growing 3300, new - 700, new - 2700, unseen steady 500, gone mended 1500"
+}
+
+test "in a first survey every crack is new, with the highest grade first" {
+  report = first(survey_of(uphill(), :downstream))
+  expect summary(report) == "new - 1300, new - 700, new - 3380"
+  expect report.measured_from == :downstream and report.warnings == [:no_earlier_survey]
+}
+
+test "whatever a crawler sends, each crack is in the report once" (
+  seen: List<Observation>,
+  entry: Entry,
+) {
+  survey = survey_of(seen, entry)
+  findings = compare(survey, earlier()).findings
+  expect findings.filter_map(each => each.id).sorted() == ["growing", "mended", "steady"]
+  expect findings.filter_map(each => each.seq).sorted()
+    == survey.observations.filter(each => each.sight is :crack(_)).map(each => Int(each.seq))
+}
