@@ -104,11 +104,10 @@ fn difference(known: KnownCrack, sighting: Sighting) -> Int {
     + if known.clock == sighting.crack.clock { 0 } else { 10 }
 }
 
-// Whether a known crack that has no match may have been seen all the same. It may have run into its
-// neighbour, or be a new-looking crack that a wrong alignment has put in the wrong place.
-pub fn has_lookalike(known: KnownCrack, all: [Sighting], left_over: [Sighting]) -> Bool {
-  all.any(sighting => could_be(known, sighting, tolerance_cm))
-    or left_over.any(sighting => could_be(known, sighting, cable.max_error(known.cm)))
+// Whether a known crack that has no match may have been seen all the same. Sightings that have a
+// match count too, since an alignment that's out by a pipe can give a crack to its neighbour.
+pub fn has_lookalike(known: KnownCrack, sightings: [Sighting]) -> Bool {
+  sightings.any(sighting => could_be(known, sighting, cable.max_error(known.cm)))
 }
 
 pub spec fn is_near(known: KnownCrack, sighting: Sighting, margin: Int) -> Bool {

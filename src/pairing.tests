@@ -35,9 +35,8 @@ test "where the cable slipped, a crack may be anywhere in its range" {
   expect pair([known_at(120)], [sighting]) == [0]
 }
 
-test "a lookalike is any crack on the spot, or an unmatched one within a slip of it" {
-  expect has_lookalike(known_at(100), [seen_at(120)], [])
-  expect not has_lookalike(known_at(100), [seen_at(200)], [])
-  expect has_lookalike(known_at(100), [seen_at(200)], [seen_at(200)])
-  expect not has_lookalike(known_at(100), [seen_at(500)], [seen_at(500)])
+test "a lookalike is on the same part of the wall, and within the cable's error" {
+  expect has_lookalike(known_at(100), [seen_at(each(120, 402))])
+  expect not has_lookalike(known_at(100), [seen_at(403)])
+  expect not has_lookalike(known_at(100, clock: 3), [seen_at(100, clock: 9)])
 }

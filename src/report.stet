@@ -147,16 +147,15 @@ fn findings_for(known: [KnownCrack], sightings: [Sighting], covered: [Stretch]) 
   claim every finding in result { (finding.status is :worse) == has_risen(finding) }
 
   partners = pairing.pair(known, sightings)
-  unmatched = pairing.unmatched(sightings, partners)
   of_known = List.filled_by(known.size, i => {
     crack = known[i]
     if partners[i] is some(at) { return matched_finding(crack, sightings[at]) }
     is_gone = covered.any(stretch => stretch.from <= crack.cm <= stretch.to)
-      and not pairing.has_lookalike(crack, sightings, unmatched)
+      and not pairing.has_lookalike(crack, sightings)
     known_finding(crack, if is_gone { :gone } else { :unseen })
   })
 
-  of_known + unmatched.map(sighting => new_finding(sighting))
+  of_known + pairing.unmatched(sightings, partners).map(sighting => new_finding(sighting))
 }
 
 fn known_finding(crack: KnownCrack, status: Status) -> Finding {

@@ -1,0 +1,148 @@
+// Sends a simulated crawler through a random tunnel, and judges the report by what's really there.
+// The simulation uses none of the program's logic.
+import random
+import ./baseline { Baseline, KnownCrack, KnownSidePipe }
+import ./observations { Crack, Entry, Observation, SidePipe, Sight }
+import ./report { Report, Status }
+import ./samples { date, survey_of }
+
+// Something that's in the tunnel today, as seen from the upstream manhole.
+data Thing { cm: Int, sight: Sight }
+
+// `truths` says what has really become of each old crack.
+data Tunnel { earlier: Baseline, things: List<Thing>, truths: Map<Text, Status> }
+
+fn random_tunnel(edit rng: random.Rng) -> Tunnel {
+  length = rng.between(3000, 12_000)
+  pitch = [100, 150, 250][rng.below(3)]
+  joints = List.filled_by((length - 1) / pitch, i => baseline.Distance((i + 1) * pitch))
+  var things = joints.map(cm => Thing { cm, sight: :joint })
+
+  var side_pipes = List<KnownSidePipe>()
+  for _ in 0..length / 1200 {
+    pipe = KnownSidePipe { cm: rng.between(1, length - 1), clock: rng.between(1, 12) }
+    things.push(Thing { cm: pipe.cm, sight: :side_pipe(SidePipe { clock: pipe.clock }) })
+    side_pipes.push(pipe)
+  }
+
+  var cracks = List<KnownCrack>(), truths = Map<Text, Status>()
+  for i in 0..length / 500 {
+    (cm, grade, clock) = (rng.between(1, length - 1), rng.between(1, 4), rng.between(1, 12))
+    truth = [Status.worse, :no_worse, :gone, :new][rng.below(4)]
+    if truth is not :new {
+      cracks.push(KnownCrack { id: "c{i}", cm, grade, clock })
+      truths["c{i}"] = truth
+    }
+
+    today = Crack { grade: if truth is :worse { grade + 1 } else { grade }, clock }
+    if truth is not :gone { things.push(Thing { cm, sight: :crack(today) }) }
+  }
+
+  earlier = Baseline {
+    tunnel: "fleet",
+    date: date("2025-06-01"),
+    length_cm: length,
+    joints,
+    side_pipes,
+    cracks,
+  }
+
+  Tunnel { earlier, things, truths }
+}
+
+fn mirrored(sight: Sight) -> Sight {
+  match sight {
+    :side_pipe(pipe) => :side_pipe(SidePipe { clock: (23 - pipe.clock) % 12 + 1 })
+    :crack(crack) => :crack(Crack { ..crack, clock: crack.clock.map(hour => (23 - hour) % 12 + 1) })
+    else => sight
+  }
+}
+
+// `watched` has the true stretches, from upstream, for which the crawler's whole story arrived.
+data Trip { entry: Entry, arrived: List<Observation>, watched: List<(Int, Int)> }
+
+// The cable stretches by up to 2% and slips twice by up to 1.4 m, and one joint in twenty is
+// overlooked. On a bad day the run may stop short, the view is lost, and observations never arrive.
+fn crawl(tunnel: Tunnel, is_bad_day: Bool, edit rng: random.Rng) -> Trip {
+  length = Int(tunnel.earlier.length_cm)
+  is_uphill = rng.below(2) == 0
+  stretch = rng.between(-19, 19)
+  slips = List.filled_by(2, _ => (rng.below(length), rng.between(-140, 140)))
+  stop = if is_bad_day { rng.below(length * 2) } else { length }
+
+  var route = tunnel.things
+    .map(thing => if is_uphill {
+      Thing { cm: length - thing.cm, sight: mirrored(thing.sight) }
+    } else {
+      thing
+    })
+    .filter(thing => thing.cm < stop)
+    .sorted_by(thing => thing.cm)
+  route.push(Thing {
+    cm: min(stop, length),
+    sight: if stop < length { :abandoned } else { :manhole },
+  })
+
+  var arrived = List<Observation>(), watched = List<(Int, Int)>()
+  var seq = 0, blind_until = 0, clear_from: Int? = 0
+  for thing in route {
+    if thing.cm < blind_until or (thing.sight is :joint and rng.below(20) == 0) { continue }
+    seq += 1
+    if is_bad_day and rng.below(25) == 0 {
+      clear_from = none
+      seq += rng.below(3)
+      blind_until = thing.cm + rng.below(1500)
+      continue
+    }
+
+    loses_view = is_bad_day and rng.below(40) == 0
+    slipped = slips.sum(((at, by)) => if at < thing.cm { by } else { 0 })
+    cm = thing.cm + thing.cm * stretch / 1000 + slipped + rng.between(-3, 3)
+    arrived.push(Observation { seq, cm, sight: if loses_view { :view_lost } else { thing.sight } })
+    if clear_from is some(from) {
+      watched.push(if is_uphill { (length - thing.cm, length - from) } else { (from, thing.cm) })
+    }
+
+    clear_from = if loses_view { none } else { thing.cm }
+    if loses_view { blind_until = thing.cm + rng.below(800) }
+  }
+
+  Trip { entry: if is_uphill { :downstream } else { :upstream }, arrived, watched }
+}
+
+fn survey_with(seed: u64, is_bad_day: Bool) -> (Tunnel, Trip, Report) {
+  var rng = random.new(seed)
+  tunnel = random_tunnel(edit rng)
+  trip = crawl(tunnel, is_bad_day, edit rng)
+  (tunnel, trip, report.compare(survey_of(trip.arrived, trip.entry), tunnel.earlier))
+}
+
+test "what's called covered or gone was really watched" (seed: u64, is_bad_day: Bool) {
+  (_, trip, result) = survey_with(seed, is_bad_day)
+  places = result.findings.filter(each => each.status is :gone).map(each => each.cm)
+    + result.covered.flat_map(span => [span.from_cm, span.to_cm])
+  for cm in places { expect trip.watched.any(((from, to)) => from <= cm <= to) }
+}
+
+// What has really become of each old crack, beside what the report says.
+fn verdicts(seed: u64, is_bad_day: Bool) -> List<(Status, Status)> {
+  (tunnel, _, result) = survey_with(seed, is_bad_day)
+  result.findings.filter_map(each => each.id.map(id => (tunnel.truths[id], each.status)))
+}
+
+test "no crack that's still there is called gone" (seed: u64, is_bad_day: Bool) {
+  expect verdicts(seed, is_bad_day).all(((truth, said)) => said != :gone or truth == :gone)
+}
+
+test "nor is one whose sighting went to its neighbour, in an alignment that's out by a pipe" {
+  expect verdicts(637, true).all(((truth, said)) => said != :gone or truth == :gone)
+}
+
+test "despite slips, 99% of the cracks that remain are judged rightly, and 75% of the mended" {
+  var all = List<(Status, Status)>()
+  for seed in 0..300 { all.append(verdicts(u64(seed), false)) }
+
+  (status, percent) = each((Status.worse, 99), (Status.no_worse, 99), (Status.gone, 75))
+  expect 100 * all.count(both => both == (status, status))
+    >= percent * all.count(((truth, _)) => truth == status)
+}
