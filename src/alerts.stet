@@ -1,0 +1,48 @@
+// Sends out severe findings. This reads the uploads for itself, and shares nothing with the rest of
+// the worker, so that it can't be held up by the archive, an unfinished run or a damaged survey.
+import json { Json }
+import ./inbox { Mode, Upload }
+import ./observations { Crack, Grade, Hour, Observation, RunId }
+import ./outbox { Outbox }
+
+// The distance and clock position are the crawler's own, from where it went in.
+data Alert is Json { survey: RunId, seq: Int, cable_cm: Int, grade: Grade, clock: Hour? }
+
+pub fn run(uploads: Path, out: Outbox, mode: Mode) -> Bool {
+  // A severe finding never waits for the archive.
+  claim never uses network
+
+  inbox.follow(uploads, mode, upload => scan(upload, out))
+}
+
+fn scan(upload: Upload, out: Outbox) -> Bool {
+  _ = upload.each_observation((id, observation) => consider(id, observation, out)) catch e {
+    Log.line("can't raise the alerts in {upload.name}: {e}")
+    return false
+  }
+
+  true
+}
+
+fn consider(id: RunId, observation: Observation, out: Outbox) {
+  // Every crack of grade 4 or 5 gets an alert, unless it has one already, and nothing else does.
+  claim if succeeds {
+    (observation.sight is :crack(crack) and crack.grade >= 4)
+      == (Outbox.has returned true or Outbox.save returned _)
+  }
+
+  :crack(crack) = observation.sight else return
+  if not crack.is_severe() { return }
+
+  Observation { seq, cm, .. } = observation
+  alert = Alert { survey: id, seq, cable_cm: cm, grade: crack.grade, clock: crack.clock }
+  if out.has(:alerts, alert.label()) { return }
+  out.save(:alerts, alert.label(), json.encode(alert))
+  Log.line("SEVERE {id.label()}: a grade {crack.grade} crack at {cm} cm on the cable")
+}
+
+// This says all that the alert does, so two versions of one observation each get a file.
+fn Alert.label(self) -> Text {
+  wall = if @clock is some(hour) { ".clock{hour}" } else { "" }
+  "{@survey.label()}.seq{@seq}.cm{@cable_cm}.grade{@grade}{wall}"
+}

@@ -1,0 +1,104 @@
+// The folder that crews upload to. It's only ever read, so an upload may grow, stall, resume or be
+// replaced at any time. A file is read from its start whenever it changes, and so whatever is done
+// with an observation has to be safe to repeat.
+import io
+import system
+import tasks
+import ./observations { Observation, RunId }
+
+const poll_interval = 200ms
+
+// A file is read again after this long if that failed. It's also read once more after its last
+// change, since two writes within a tick of the disk's clock can look like one.
+const second_look = 5s
+
+// Whether to deal with what's there and stop, or to keep watching.
+pub type Mode = once | watch
+
+// An upload is settled if it hasn't just been seen to change.
+pub type Upload { pub readonly name: Text, path: Path, pub readonly is_settled: Bool }
+
+pub data Skipped { count: Int, first_line: Int, reason: Text }
+
+// Passes on each line that can be read, and says which couldn't.
+pub fn Upload.each_observation(self, handle: fn(RunId, Observation) fails io.Error) -> Skipped? {
+  var skipped: Skipped? = none, line_number = 0
+  io.open(@path).each_line(line => {
+    line_number += 1
+    if not tasks.yield_now() { fail io.error(@path, :canceled) }
+    if line.trim().is_empty() { return }
+    (id, observation) = observations.parse_line(line) catch e {
+      if edit skipped is some(earlier) {
+        earlier.count += 1
+      } else {
+        skipped = Skipped { count: 1, first_line: line_number, reason: "{e}" }
+      }
+
+      return
+    }
+
+    handle(id, observation)
+  })
+
+  skipped
+}
+
+// Passes each upload to `handle`, which returns false if it should be tried again. Returns false if
+// anything is left undone.
+pub fn follow(folder: Path, mode: Mode, handle: fn(Upload) -> Bool) -> Bool {
+  present = list(folder) else return false
+  if mode is :once {
+    return present.map(entry => handle(upload(folder, entry.name, true))).all(is_done => is_done)
+  }
+
+  now = Clock.monotonic()
+  var visits = Map.of(present, entry => (entry.name, Visit { stat: entry.stat, again_at: now }))
+  loop {
+    if tasks.sleep(poll(folder, edit visits, handle)) is not :woke { return false }
+  }
+}
+
+// How a file looked when it was last listed, and when to read it even if it hasn't changed.
+data Visit { stat: io.Stat, again_at: MonotonicTime? }
+
+// Returns how long to wait before the next poll.
+fn poll(folder: Path, edit visits: Map<Text, Visit>, handle: fn(Upload) -> Bool) -> Duration {
+  present = list(folder) else return second_look
+  names = Set.of(present.map(entry => entry.name))
+  visits.retain((name, _) => names.has(name))
+
+  for entry in present {
+    if visits.get(entry.name)?.stat == entry.stat { continue }
+    _ = handle(upload(folder, entry.name, false))  // The second look makes up for a failure.
+    visits[entry.name] = Visit { stat: entry.stat, again_at: Clock.monotonic() + second_look }
+  }
+
+  // After a restart there may be many files to read again, and they mustn't hold up a new one.
+  started = Clock.monotonic()
+  for entry in present {
+    edit visit = visits[entry.name]
+    if visit.again_at is not some(due) or due > started { continue }
+    is_done = handle(upload(folder, entry.name, true))
+    visit.again_at = if is_done { none } else { Clock.monotonic() + second_look }
+    if Clock.monotonic() - started > poll_interval { return 0s }
+  }
+
+  poll_interval
+}
+
+fn upload(folder: Path, name: Str, is_settled: Bool) -> Upload {
+  Upload { name, path: "{folder}/{name}", is_settled }
+}
+
+// The uploads, newest first. Crews may keep other files here too, such as video.
+fn list(folder: Path) -> List<io.Entry>? {
+  entries = io.list(folder) catch e {
+    Log.line("can't list the uploads: {e}")
+    return none
+  }
+
+  entries
+    .filter(entry => entry.stat.kind is :file and entry.name.ends_with(".jsonl"))
+    .sorted_by(entry => entry.stat.modified)
+    .reversed()
+}

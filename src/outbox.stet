@@ -1,0 +1,25 @@
+// The folders that the worker writes. Each file is saved whole or not at all, so the worker can be
+// killed at any moment.
+import io
+
+pub type Shelf = alerts | surveys | reports
+
+pub type Outbox { top: Path }
+
+pub fn Outbox.at(top: Path) -> Outbox { Outbox { top } }
+
+// Makes the folders, and keeps other workers out until the result is dropped.
+pub fn Outbox.open(self) -> io.Lock {
+  for shelf in Shelf.all { io.make_folders(@folder(shelf)) }
+  io.lock("{@top}/", 0s)
+}
+
+fn Outbox.folder(self, shelf: Shelf) -> Path { "{@top}/{shelf.name}" }
+fn Outbox.file(self, shelf: Shelf, label: Str) -> Path { "{@folder(shelf)}/{label}.json" }
+
+pub fn Outbox.has(self, shelf: Shelf, label: Str) -> Bool { io.exists(@file(shelf, label)) }
+
+pub fn Outbox.save(self, shelf: Shelf, label: Str, text: Str) {
+  io.make_folders(@folder(shelf))  // Someone may have cleared the whole folder away.
+  io.save(@file(shelf, label), "{text}\n")
+}
