@@ -1,7 +1,9 @@
 // sewer-intake --inbox FOLDER --out FOLDER [--once]
 import cli
 import io
+import tasks
 import ./alerts
+import ./assembly
 import ./inbox { Mode }
 import ./outbox { Outbox }
 
@@ -29,5 +31,7 @@ fn main() -> u8 {
   }
 
   mode: Mode = if options.once { :once } else { :watch }
-  if alerts.run(uploads, out, mode) { 0 } else { 1 }
+  (are_alerts_done, is_assembly_done) =
+    tasks.all(() => alerts.run(uploads, out, mode), () => assembly.run(uploads, out, mode))
+  if are_alerts_done and is_assembly_done { 0 } else { 1 }
 }

@@ -1,4 +1,6 @@
 // These tests run the real main on a simulated machine.
+import json
+import ./surveys { Survey }
 import server/scenarios {
   CommandResult, becomes_true, checkpoint, main_host, read_file, remove_file, run_command,
   set_disk_fault, start_command, wait, write_file,
@@ -76,6 +78,54 @@ test "an alert that can't be saved is tried again" {
     expect names_in("alerts").is_empty()
     set_disk_fault(:ok)
     expect becomes_true(6s, () => names_in("alerts").size == 1)
+  })
+}
+
+// ## Assembly
+
+fn label(run: Str) -> Text { "fleet.2027-01-07.{run}.upstream" }
+
+// The numbers of the observations that have been saved for a run.
+fn saved(run: Str) -> List<Int> {
+  text = read_file("out/surveys/{label(run)}.json") else return []
+  json.decode<Survey>(text).observations.map(each => Int(each.seq))
+}
+
+fn joints(run: Str, numbers: [Int]) -> Text {
+  numbers.map(seq => line(run, seq, 100 * seq, joint)).join("")
+}
+
+test "a run is put together from pieces, which can be deleted once they've been read" {
+  with_machine(() => {
+    write_file("in/late.jsonl", joints("a", [4, 3]) + joints("b", [1]))
+    expect run_command("{worker} --once").exit_code == 0
+    remove_file("in/late.jsonl")
+
+    write_file("in/early.jsonl", joints("a", [1, 2, 3]))
+    expect run_command("{worker} --once").exit_code == 0
+    expect saved("a") == [1, 2, 3, 4] and saved("b") == [1]
+  })
+}
+
+test "a line that was cut off is logged once, and the rest of its upload is kept" {
+  with_machine(() => {
+    process = start_command(worker)
+    wait(1s)
+    write_file("in/a.jsonl", joints("a", [1, 2]) + joints("a", [3])[..40])
+    wait(1m)
+    expect saved("a") == [1, 2]
+    expect process.stderr().count(`"a.jsonl": can't read 1 of its lines, such as line 3`) == 1
+  })
+}
+
+test "a damaged survey is left alone, and holds up neither its alerts nor other runs" {
+  with_machine(() => {
+    write_file("out/surveys/{label("a")}.json", "damaged")
+    write_file("in/both.jsonl", line("a", 1, 90, severe) + joints("b", [1]))
+    result = run_command("{worker} --once")
+    expect result.exit_code == 1 and result.stderr.contains("can't add to the survey")
+    expect read_file("out/surveys/{label("a")}.json") == "damaged"
+    expect names_in("alerts").size == 1 and saved("b") == [1]
   })
 }
 

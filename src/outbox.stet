@@ -1,6 +1,8 @@
 // The folders that the worker writes. Each file is saved whole or not at all, so the worker can be
 // killed at any moment.
+import cores
 import io
+import json { Json }
 
 pub type Shelf = alerts | surveys | reports
 
@@ -22,4 +24,11 @@ pub fn Outbox.has(self, shelf: Shelf, label: Str) -> Bool { io.exists(@file(shel
 pub fn Outbox.save(self, shelf: Shelf, label: Str, text: Str) {
   io.make_folders(@folder(shelf))  // Someone may have cleared the whole folder away.
   io.save(@file(shelf, label), "{text}\n")
+}
+
+// Returns none if there's no such file, and fails if it's damaged. A file can be large, so it's
+// decoded on another thread, where no alert has to wait for it.
+pub fn Outbox.load<T: Json + Copy + Owned>(self, shelf: Shelf, label: Str) -> T? {
+  text = io.read(@file(shelf, label)) catch io.Error { reason: :missing, .. } { return none }
+  cores.compute(() => json.decode<T>(text)) else fail NoAnswer {}
 }

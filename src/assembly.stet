@@ -1,0 +1,49 @@
+// Adds what's in each upload to the saved survey of its run.
+import cores
+import json
+import ./inbox { Mode, Skipped, Upload }
+import ./observations { Observation, RunId }
+import ./outbox { Outbox }
+import ./surveys { Survey }
+
+pub fn run(uploads: Path, out: Outbox, mode: Mode) -> Bool {
+  inbox.follow(uploads, mode, upload => take_in(upload, out))
+}
+
+fn take_in(upload: Upload, out: Outbox) -> Bool {
+  var runs = Map<RunId, List<Observation>>()
+  skipped = upload.each_observation((id, seen) => runs.get_or_insert(id, []).push(seen)) catch e {
+    Log.line("can't read {upload.name}: {e}")
+    return false
+  }
+
+  // While a file is growing, its last line is often only half there.
+  if upload.is_settled and skipped is some(lines) {
+    Skipped { count, first_line, reason } = lines
+    Log.line("{upload.name}: can't read {count} of its lines, such as line {first_line}: {reason}")
+  }
+
+  var is_done = true
+  for id, arrived in runs {
+    extend_survey(id, arrived, out) catch e {
+      Log.line("can't add to the survey {id.label()}: {e}")
+      is_done = false
+    }
+  }
+
+  is_done
+}
+
+fn extend_survey(id: RunId, arrived: [Observation], out: Outbox) {
+  saved = out.load<Survey>(:surveys, id.label()) else Survey.new(id)
+  survey = cores.compute(() => merged(saved, arrived)) else fail NoAnswer {}
+  if survey.observations.size > saved.observations.size {
+    text = cores.compute(() => json.encode(survey)) else fail NoAnswer {}
+    out.save(:surveys, id.label(), text)
+  }
+}
+
+fn merged(take survey: Survey, arrived: [Observation]) -> Survey {
+  survey.add(arrived)
+  survey
+}
