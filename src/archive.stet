@@ -1,0 +1,34 @@
+// The archive of earlier surveys, which can take minutes to answer.
+import cores
+import error
+import json
+import system
+import web
+import ./baseline { Baseline }
+import ./observations { RunId }
+
+pub type Archive { api: web.Client }
+
+pub fn Archive.at(url: Url, timeout: Duration) -> Archive {
+  Archive { api: web.Client { site: web.site(url), timeout } }
+}
+
+// Returns the last survey of the run's tunnel from before its day, or none if there wasn't one.
+pub fn Archive.survey_before(self, id: RunId) -> Baseline? {
+  // Comparing with another tunnel, or with a later survey, would give nonsense.
+  claim if succeeds and result is some(found) { found.tunnel == id.tunnel and found.date < id.date }
+
+  request = web.Request { max_body: system.no_limit }
+  response = @api.request("/tunnels/{id.tunnel}/previous?before={id.date}", request) catch e {
+    if e.code == "404" { return none }
+    fail e
+  }
+
+  body = response.body
+  earlier = cores.compute(() => json.decode<Baseline>(body)) else fail NoAnswer {}
+  if earlier.tunnel != id.tunnel or earlier.date >= id.date {
+    fail error.other("the archive sent a survey of {earlier.tunnel} from {earlier.date}")
+  }
+
+  earlier
+}
