@@ -1,6 +1,7 @@
 // Adds what's in each upload to the saved survey of its run.
 import cores
 import json
+import ./backlog { Backlog }
 import ./inbox { Mode, Skipped, Upload }
 import ./observations { Observation, RunId }
 import ./outbox { Outbox }
@@ -41,6 +42,9 @@ fn extend_survey(id: RunId, arrived: [Observation], out: Outbox) {
     text = cores.compute(() => json.encode(survey)) else fail NoAnswer {}
     out.save(:surveys, id.label(), text)
   }
+
+  // Even if nothing is new, since an earlier try may have saved the survey and then failed.
+  Backlog.add(id.label())
 }
 
 fn merged(take survey: Survey, arrived: [Observation]) -> Survey {

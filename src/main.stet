@@ -1,37 +1,81 @@
-// sewer-intake --inbox FOLDER --out FOLDER [--once]
+// sewer-intake --inbox FOLDER --out FOLDER --archive URL [--once]
+//
+// Three jobs run side by side: alerts, assembly and reporting. Only reporting calls the archive,
+// and neither of the others ever waits for it.
 import cli
+import error
 import io
+import settings
 import tasks
 import ./alerts
+import ./archive { Archive }
 import ./assembly
-import ./inbox { Mode }
+import ./backlog { Backlog, Schedule }
 import ./outbox { Outbox }
+import ./reporting { Reporter }
 
 // Turns crawlers' uploads into alerts, surveys and reports.
 data Options {
-  inbox: cli.File,  // where crews put their .jsonl files
-  out: cli.File,    // where to write alerts/, surveys/ and reports/
-  once: Bool,       // deal with what's there, and then exit
+  inbox: cli.File,                // where crews put their .jsonl files
+  out: cli.File,                  // where to write alerts/, surveys/ and reports/
+  archive: cli.Setting,           // the address of the archive of earlier surveys
+  archive_timeout: Timeout = 5m,  // how long the archive may take to answer
+  patience: Duration = 30m,       // how long to wait for more of an incomplete run
+  once: Bool,                     // deal with what's there, and then exit
 }
 
-Options is cli.Cli { inbox as "--inbox FOLDER", out as "--out FOLDER" }
+type Timeout = Duration where it > 0s, "must be more than 0s"
+
+Options is cli.Cli {
+  inbox as "--inbox FOLDER"
+  out as "--out FOLDER"
+  archive as "--archive URL"
+  archive_timeout as "--archive-timeout DURATION"
+  patience as "--patience DURATION"
+}
+
+// Fails only if it can't start. Returns false if any work was left undone.
+fn run(options: Options) -> Bool {
+  url = settings.parse_url(options.archive.setting())
+    else fail error.other("--archive must be an http or https address")
+  uploads = options.inbox.path()
+  _ = io.list_names(uploads)
+
+  reporter = Reporter {
+    out: Outbox.at(options.out.path()),
+    archive: Archive.at(url, options.archive_timeout),
+    patience: options.patience,
+    mode: if options.once { :once } else { :watch },
+  }
+
+  _lock = reporter.out.open() catch io.Error { reason: :busy, .. } {
+    fail error.other("another worker is using --out")
+  }
+
+  with Backlog = Schedule.new() {
+    // The last worker may have stopped between saving a survey and saving its report.
+    for label in reporter.out.labels(:surveys) { Backlog.add(label) }
+
+    (are_alerts_done, are_reports_done) = tasks.all(
+      () => alerts.run(uploads, reporter.out, reporter.mode),
+      () => assemble_and_report(uploads, reporter),
+    )
+    are_alerts_done and are_reports_done
+  }
+}
+
+fn assemble_and_report(uploads: Path, reporter: Reporter) -> Bool {
+  (is_assembled, is_reported) = match reporter.mode {
+    :watch => tasks.all(() => assembly.run(uploads, reporter.out, :watch), () => reporter.run())
+    // No more is coming, so each run is reported just once, with all of its uploads.
+    :once => (assembly.run(uploads, reporter.out, :once), reporter.run())
+  }
+
+  is_assembled and is_reported
+}
 
 fn main() -> u8 {
   options = cli.read<Options>("sewer-intake") catch e { return cli.report(e) }
-  uploads = options.inbox.path()
-  _ = io.list_names(uploads) catch e { return io.report(2, "sewer-intake: {e}") }
-
-  out = Outbox.at(options.out.path())
-  _lock = out.open() catch e {
-    if e.reason is :busy {
-      return io.report(2, "sewer-intake: another worker is using --out")
-    }
-
-    return io.report(2, "sewer-intake: {e}")
-  }
-
-  mode: Mode = if options.once { :once } else { :watch }
-  (are_alerts_done, is_assembly_done) =
-    tasks.all(() => alerts.run(uploads, out, mode), () => assembly.run(uploads, out, mode))
-  if are_alerts_done and is_assembly_done { 0 } else { 1 }
+  is_done = run(options) catch e { return io.report(2, "sewer-intake: {e}") }
+  if is_done { 0 } else { 1 }
 }

@@ -1,16 +1,37 @@
 // These tests run the real main on a simulated machine.
 import json
+import ./report { Report }
 import ./surveys { Survey }
 import server/scenarios {
-  CommandResult, becomes_true, checkpoint, main_host, read_file, remove_file, run_command,
-  set_disk_fault, start_command, wait, write_file,
+  CommandResult, FakeResponse, PeerRequest, Peers, becomes_true, checkpoint, main_host,
+  peer_address, read_file, remove_file, run_command, set_disk_fault, set_peer, start_command, wait,
+  write_file,
 }
 
 with scenarios
 
-const worker = "--inbox in --out out"
+// The archive knows one tunnel, which is 20 m long and has two cracks.
+data FakeArchive {}
+
+const fleet = `{"tunnel":"fleet","date":"2025-06-01","length_cm":2000,"joints":[500,1000,1500],`
+  + `"side_pipes":[],"cracks":[{"id":"c1","cm":200,"grade":1},{"id":"c2","cm":1700,"grade":2}]}`
+
+FakeArchive is Peers {
+  fn respond(self, request: PeerRequest) -> FakeResponse {
+    if request.route is ["GET", "tunnels", "fleet", "previous"] {
+      return FakeResponse { body: fleet }
+    }
+
+    FakeResponse { status: 404 }
+  }
+}
+
+with Peers = FakeArchive {}
+
+fn worker() -> Text { "--inbox in --out out --archive {peer_address("archive")}" }
 
 fn with_machine(scene: fn()) {
+  _ = peer_address("archive")
   scenarios.run(main, autostart: false, files: [("in/film.mp4", "not an upload")], scene)
 }
 
@@ -34,7 +55,7 @@ fn names_in(shelf: Str) -> List<Text> {
 test "a severe crack gets an alert, and a milder one doesn't" {
   with_machine(() => {
     write_file("in/a.jsonl", line("a", 1, 50, `"crack","grade":3`) + line("a", 2, 90, severe))
-    expect run_command("{worker} --once").exit_code == 0
+    expect run_command("{worker()} --once").exit_code == 0
     expect names_in("alerts") == ["fleet.2027-01-07.a.upstream.seq2.cm90.grade5.clock12"]
     expect read_file("out/alerts/{names_in("alerts")[0]}.json")
       == `{"survey":{"tunnel":"fleet","date":"2027-01-07","run":"a","entry":"upstream"},`
@@ -45,7 +66,7 @@ test "a severe crack gets an alert, and a milder one doesn't" {
 
 test "an alert goes out as soon as its line is whole, and only once" {
   with_machine(() => {
-    process = start_command(worker)
+    process = start_command(worker())
     text = line("a", 1, 50, joint) + line("a", 2, 90, severe)
     write_file("in/a.jsonl", text[..text.size - 5])
     wait(1m)
@@ -63,14 +84,14 @@ test "an alert goes out as soon as its line is whole, and only once" {
 test "a damaged line or a rival observation doesn't hide a severe crack" {
   with_machine(() => {
     write_file("in/a.jsonl", "\{oops\n" + line("a", 2, 90, severe) + line("a", 2, 95, severe))
-    expect run_command("{worker} --once").exit_code == 0
+    expect run_command("{worker()} --once").exit_code == 0
     expect names_in("alerts").size == 2
   })
 }
 
 test "an alert that can't be saved is tried again" {
   with_machine(() => {
-    _ = start_command(worker)
+    _ = start_command(worker())
     wait(1s)
     write_file("in/a.jsonl", line("a", 2, 90, severe))
     set_disk_fault(:full)
@@ -98,18 +119,18 @@ fn joints(run: Str, numbers: [Int]) -> Text {
 test "a run is put together from pieces, which can be deleted once they've been read" {
   with_machine(() => {
     write_file("in/late.jsonl", joints("a", [4, 3]) + joints("b", [1]))
-    expect run_command("{worker} --once").exit_code == 0
+    expect run_command("{worker()} --once").exit_code == 0
     remove_file("in/late.jsonl")
 
     write_file("in/early.jsonl", joints("a", [1, 2, 3]))
-    expect run_command("{worker} --once").exit_code == 0
+    expect run_command("{worker()} --once").exit_code == 0
     expect saved("a") == [1, 2, 3, 4] and saved("b") == [1]
   })
 }
 
 test "a line that was cut off is logged once, and the rest of its upload is kept" {
   with_machine(() => {
-    process = start_command(worker)
+    process = start_command(worker())
     wait(1s)
     write_file("in/a.jsonl", joints("a", [1, 2]) + joints("a", [3])[..40])
     wait(1m)
@@ -122,10 +143,81 @@ test "a damaged survey is left alone, and holds up neither its alerts nor other 
   with_machine(() => {
     write_file("out/surveys/{label("a")}.json", "damaged")
     write_file("in/both.jsonl", line("a", 1, 90, severe) + joints("b", [1]))
-    result = run_command("{worker} --once")
+    result = run_command("{worker()} --once")
     expect result.exit_code == 1 and result.stderr.contains("can't add to the survey")
     expect read_file("out/surveys/{label("a")}.json") == "damaged"
     expect names_in("alerts").size == 1 and saved("b") == [1]
+  })
+}
+
+// ## Reports
+
+// A whole run, in which c1 has got worse and c2 has been mended.
+fn whole_run(run: Str) -> List<Text> {
+  [
+    line(run, 1, 205, `"crack","grade":4`),
+    line(run, 2, 505, joint),
+    line(run, 3, 1090, joint),
+    line(run, 4, 1590, joint),
+    line(run, 5, 2090, `"manhole"`),
+  ]
+}
+
+fn verdict(run: Str) -> Text {
+  text = read_file("out/reports/{label(run)}.json") else return "no report"
+  result = json.decode<Report>(text)
+  (
+    result.findings.map(each => "{each.id else "-"} {each.status.name}")
+      + result.warnings.map(each => "{each.name}")
+  ).join(", ")
+}
+
+test "a complete run is reported without delay" {
+  with_machine(() => {
+    process = start_command(worker())
+    write_file("in/a.jsonl", whole_run("a").join(""))
+    expect becomes_true(2s, () => verdict("a") == "c1 worse, c2 gone")
+    wait(1m)
+    expect process.stderr().count("1 worse, 0 new, 0 unseen, 1 gone, 0 no_worse") == 1
+  })
+}
+
+test "a run that goes quiet is reported as it stands, and again when the rest arrives" {
+  with_machine(() => {
+    _ = start_command("{worker()} --patience 1m")
+    write_file("in/a.jsonl", whole_run("a")[..2].join(""))
+    wait(50s)
+    write_file("in/a.jsonl", whole_run("a")[..3].join(""))
+    wait(50s)
+    expect verdict("a") == "no report"
+    expect becomes_true(15s, () => verdict("a") == "c1 worse, c2 unseen, incomplete")
+
+    write_file("in/rest.jsonl", whole_run("a")[3..].join(""))
+    expect becomes_true(2s, () => verdict("a") == "c1 worse, c2 gone")
+  })
+}
+
+test "a tunnel that the archive doesn't know gets a first report" {
+  with_machine(() => {
+    write_file("in/a.jsonl", whole_run("a").join("").replace("fleet", "tyburn"))
+    result = run_command("{worker()} --once")
+    expect result.exit_code == 0 and result.stderr.contains("1 new, 0 unseen, 0 gone")
+    expect result.stderr.contains("no_earlier_survey")
+  })
+}
+
+test "what the archive failed for is reported next time, and only then" {
+  with_machine(() => {
+    write_file("in/a.jsonl", whole_run("a").join(""))
+    set_peer("archive", each(:down, :stall, :status(500)))
+    expect run_command("{worker()} --once --archive-timeout 10s").exit_code == 1
+    expect verdict("a") == "no report" and names_in("alerts").size == 1
+
+    remove_file("in/a.jsonl")
+    set_peer("archive", :ok)
+    since = checkpoint()
+    for _ in 0..2 { expect run_command("{worker()} --once").exit_code == 0 }
+    expect verdict("a") == "c1 worse, c2 gone" and since.outgoing_calls("GET").size == 1
   })
 }
 
@@ -133,10 +225,10 @@ test "a damaged survey is left alone, and holds up neither its alerts nor other 
 
 test "it refuses a missing inbox, and an out folder that another worker is using" {
   with_machine(() => {
-    expect run_command(worker.replace("--inbox in", "--inbox nowhere")).exit_code == 2
-    _ = start_command(worker)
+    expect run_command(worker().replace("--inbox in", "--inbox nowhere")).exit_code == 2
+    _ = start_command(worker())
     wait(1s)
-    expect run_command(worker)
+    expect run_command(worker())
       == CommandResult { exit_code: 2, stderr: "sewer-intake: another worker is using --out\n" }
   })
 }

@@ -21,6 +21,15 @@ fn Outbox.file(self, shelf: Shelf, label: Str) -> Path { "{@folder(shelf)}/{labe
 
 pub fn Outbox.has(self, shelf: Shelf, label: Str) -> Bool { io.exists(@file(shelf, label)) }
 
+pub fn Outbox.labels(self, shelf: Shelf) -> List<Text> {
+  io.list_names(@folder(shelf))
+    .filter_map(name => name.strip_suffix(".json").map(stem => copy stem))
+}
+
+pub fn Outbox.saved_at(self, shelf: Shelf, label: Str) -> Moment {
+  io.open(@file(shelf, label)).stat().modified.moment()
+}
+
 pub fn Outbox.save(self, shelf: Shelf, label: Str, text: Str) {
   io.make_folders(@folder(shelf))  // Someone may have cleared the whole folder away.
   io.save(@file(shelf, label), "{text}\n")

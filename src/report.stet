@@ -42,6 +42,8 @@ pub data Report is Json {
   findings: List<Finding>,
 }
 
+pub fn Report.count(self, status: Status) -> Int { @findings.count(each => each.status == status) }
+
 // With no earlier survey, every crack is new, and distances are the cable's.
 pub fn first(survey: Survey) -> Report {
   claim every finding in result.findings { finding.status is :new }
