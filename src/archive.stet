@@ -2,10 +2,13 @@
 import cores
 import error
 import json
-import system
 import web
 import ./baseline { Baseline }
 import ./observations { RunId }
+
+// This has room for millions of landmarks. With no limit, one bad answer could use up the memory
+// that the alerts need.
+const max_answer_bytes = 128 << 20
 
 pub type Archive { api: web.Client }
 
@@ -18,7 +21,7 @@ pub fn Archive.survey_before(self, id: RunId) -> Baseline? {
   // Comparing with another tunnel, or with a later survey, would give nonsense.
   claim if succeeds and result is some(found) { found.tunnel == id.tunnel and found.date < id.date }
 
-  request = web.Request { max_body: system.no_limit }
+  request = web.Request { max_body: max_answer_bytes }
   response = @api.request("/tunnels/{id.tunnel}/previous?before={id.date}", request) catch e {
     if e.code == "404" { return none }
     fail e

@@ -1,5 +1,6 @@
 // These tests run the real main on a simulated machine.
 import json
+import tasks
 import ./report { Report }
 import ./surveys { Survey }
 import server/scenarios {
@@ -221,11 +222,95 @@ test "what the archive failed for is reported next time, and only then" {
   })
 }
 
+// ## Several things at once
+
+test "alerts and assembly carry on while every call to the archive is stuck" {
+  with_machine(() => {
+    set_peer("archive", :stall)
+    since = checkpoint()
+    _ = start_command("{worker()} --archive-timeout 1m")
+    runs = ["a", "b", "c", "d", "e", "f"]
+    for run in runs { write_file("in/{run}.jsonl", whole_run(run).join("")) }
+    wait(10s)
+    expect since.outgoing_calls("GET").size == 4 and names_in("alerts").size == 6
+
+    write_file("in/late.jsonl", line("late", 9, 90, severe))
+    expect becomes_true(500ms, () => names_in("alerts").size == 7 and saved("late") == [9])
+
+    set_peer("archive", :ok)
+    expect becomes_true(2m, () => runs.all(run => verdict(run) == "c1 worse, c2 gone"))
+  })
+}
+
+test "what arrives during a slow fetch ends up in the report" {
+  with_machine(() => {
+    set_peer("archive", :slow(10s))
+    _ = start_command("{worker()} --patience 0s")
+    write_file("in/a.jsonl", whole_run("a")[..3].join(""))
+    wait(5s)
+    write_file("in/a.jsonl", whole_run("a").join(""))
+    wait(1m)
+    expect verdict("a") == "c1 worse, c2 gone"
+  })
+}
+
+test "crews that upload at once, with interruptions, each get their report" {
+  with_machine(() => {
+    process = start_command(worker())
+    runs = ["a", "b", "c"]
+    _ = simulate(only: [], () => tasks.map(runs, run => {
+      lines = whole_run(run)
+      write_file("in/{run}-1.jsonl", lines[3..].join(""))
+      wait(150ms)
+      write_file("in/{run}-2.jsonl", lines[0] + lines[1][..30])
+      wait(150ms)
+      write_file("in/{run}-2.jsonl", lines[..4].join(""))
+    }))
+
+    expect becomes_true(5s, () => runs.all(run => verdict(run) == "c1 worse, c2 gone"))
+    expect runs.all(run => saved(run) == [1, 2, 3, 4, 5])
+
+    wait(10s)  // A file appears just before it's logged, and each upload gets a second look.
+    expect process.stderr().count("SEVERE") == 3 and process.stderr().count("REPORT") == 3
+  })
+}
+
+// ## Failures
+
+test "whatever fails, the next run finishes the work" {
+  with_machine(() => {
+    write_file("in/a-1.jsonl", whole_run("a")[..3].join(""))
+    write_file("in/a-2.jsonl", whole_run("a")[2..].join(""))
+    first = simulate(() => run_command("{worker()} --once --archive-timeout 10s"))
+    if first.exit_code != 0 { expect run_command("{worker()} --once").exit_code == 0 }
+
+    expect verdict("a") == "c1 worse, c2 gone"
+    expect saved("a") == [1, 2, 3, 4, 5] and names_in("alerts").size == 1
+  })
+}
+
+test "a worker that keeps running recovers from failures by itself" {
+  with_machine(() => {
+    command = "{worker()} --archive-timeout 2s"
+    process = start_command(command)
+    wait(100ms)
+    write_file("in/a.jsonl", whole_run("a").join(""))
+    simulate(() => wait(500ms))
+    if process.exit_code() is not none { _ = start_command(command) }  // It was killed.
+
+    expect becomes_true(
+      1m,
+      () => verdict("a") == "c1 worse, c2 gone" and names_in("alerts").size == 1,
+    )
+  })
+}
+
 // ## Starting
 
-test "it refuses a missing inbox, and an out folder that another worker is using" {
+test "it refuses a missing inbox, a bad address, and a folder that another worker is using" {
   with_machine(() => {
     expect run_command(worker().replace("--inbox in", "--inbox nowhere")).exit_code == 2
+    expect run_command("--inbox in --out out --archive nowhere").exit_code == 2
     _ = start_command(worker())
     wait(1s)
     expect run_command(worker())

@@ -13,7 +13,14 @@ pub fn Outbox.at(top: Path) -> Outbox { Outbox { top } }
 // Makes the folders, and keeps other workers out until the result is dropped.
 pub fn Outbox.open(self) -> io.Lock {
   for shelf in Shelf.all { io.make_folders(@folder(shelf)) }
-  io.lock("{@top}/", 0s)
+  lock = io.lock("{@top}/", 0s)
+
+  // The last worker may have stopped before its changes were on the disk, and this one is about to
+  // take them as done.
+  io.sync_parent(@top)
+  io.sync(@top)
+  for shelf in Shelf.all { io.sync(@folder(shelf)) }
+  lock
 }
 
 fn Outbox.folder(self, shelf: Shelf) -> Path { "{@top}/{shelf.name}" }
