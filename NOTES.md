@@ -14,3 +14,20 @@
 4. A severe finding never waits for the archive.
 5. No observation is lost or counted twice, however uploads are cut, repeated or reordered, and whenever the worker is stopped.
 6. Every defect, old or new, is in the report, and the worsening ones come first.
+
+## Other rules
+- A tunnel's or a run's name is 1 to 64 letters, digits, hyphens or underscores. Distances and `seq` go up to a billion, and a reading may be negative.
+- The inbox is polled five times a second. Subfolders and links in it are ignored.
+- A line that can't be read is skipped, even if it was meant as a severe crack. That's logged once its file has been still for 5 s, and doesn't change the exit code.
+- An alert that's deleted is raised again if its upload is read again, as it is at each start.
+- Both versions of a disputed observation are kept, reported and, if severe, alerted.
+- Two cracks match if they're within 30 cm once aligned, and within an hour on the clock face. Where the cable slipped or there's no landmark ahead, the distance allowed is wider. The most alike are matched first, and a sighting is only compared with the 64 nearest old cracks on each side.
+- An old crack with no match is unseen, and not gone, if any crack was seen on the same part of the wall within the cable's error of it.
+- A run is poorly aligned if under half of its joints or of its side pipes were matched, or if its far manhole wasn't.
+- A crack is new if the previous survey doesn't list it, whatever that survey covered.
+- Within a status, findings are in order of grade, highest first, and then of distance.
+- With no earlier survey, a report's distances are the cable's, from the end that `measured_from` names. A wrong `--archive` that answers 404 gives such reports too. To have a report made again, delete it and restart the worker.
+- At most four surveys are fetched at once. A failed fetch is tried again after 30 s, for as long as it takes, and an answer of over 128 MiB counts as failed.
+- `--once` reports incomplete runs without waiting, and tries everything just once.
+- A damaged file in surveys/ is left alone and logged. Delete it to have it rebuilt from the inbox.
+- Only one worker can use an out folder at a time.
