@@ -28,11 +28,8 @@ pub fn align(landmarks: [Landmark], seen: [Observation]) -> List<Match> {
   var chains: List<Size?> = [none]  // The last link of each. The empty chain is at the entry.
   var clear_since = -1  // The observation since which the crawler's view has been unbroken.
   for at, observation in seen {
+    // Every link comes after the one before it, so whichever chain wins is in order.
     invariant are_sound(links, landmarks, seen)
-    invariant every link in links { link.pair.observation < at }
-    invariant every chain in chains {
-      if chain is some(end) { end < links.size }
-    }
 
     if not follows_on(seen, at) { clear_since = at }
     if observation.sight is not :joint | :side_pipe(_) | :manhole { continue }

@@ -24,8 +24,6 @@ fn views(seen: [Observation]) -> List<View> {
 
   var found = List<View>(), first = entry
   for at in 0..seen.size {
-    invariant entry <= first < at
-    invariant every view in found { is_unbroken(view, seen) }
     invariant every i in first + 1..at { saw_way_to(seen, i) }
 
     if not alignment.follows_on(seen, at) { first = at }

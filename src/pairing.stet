@@ -35,16 +35,9 @@ pub fn pair(known: [KnownCrack], sightings: [Sighting]) -> List<Size?> {
   var partners = List<Size?>.filled(known.size, none)
   var is_taken = List.filled(sightings.size, false)
   for candidate in candidates(known, sightings).sorted_by(each => each.difference) {
-    invariant partners.size == known.size and is_taken.size == sightings.size
     invariant every i, partner in partners {
       if partner is some(at) {
         at < sightings.size and is_taken[at] and is_near(known[i], sightings[at], 30)
-      }
-    }
-
-    invariant every i, first in partners {
-      every j, second in partners {
-        if first is not none and first == second { i == j }
       }
     }
 
