@@ -54,7 +54,7 @@ A report lists the stretches that were surely covered, and then its findings in 
 Its warnings are `incomplete` if part of the run is missing, `disputed` if two different observations have the same `seq`, `poorly_aligned` if too few landmarks matched, and `no_earlier_survey`. With any but the first, nothing is called gone.
 
 ## What's proved
-- A crack is called gone only where the crawler's view and its upload were unbroken, between two matched landmarks or the entry and one. If the cable is right to within 3 m plus 2%, the crawler really did pass that spot, even if the landmarks were matched wrongly.
+- A crack is called gone only where the crawler's view and its upload were unbroken, between two matched landmarks or the entry and one. If the crew named the right end, and the cable is right to within 3 m plus 2%, the crawler really did pass that spot, even if the landmarks were matched wrongly.
 - Landmarks are matched in order, and only to their own kind.
 - The matching of cracks gives each old one at most one new one, and no two the same one. That the report shows those matches is only tested.
 - Every old crack is in the report. A finding is called worse just when its grade is above its previous one, and those findings come first.
