@@ -5,6 +5,7 @@ import io
 import system
 import tasks
 import ./observations { Observation, RunId }
+import ./salvage
 
 const poll_interval = 200ms
 
@@ -20,12 +21,12 @@ pub type Upload { pub readonly name: Text, path: Path, pub readonly is_settled: 
 
 pub data Skipped { count: Int, first_line: Int, reason: Text }
 
-// Passes on each line that can be read, and says which couldn't.
+// Passes on each whole observation, and says which lines couldn't be read as they stand.
 pub fn Upload.each_observation(self, handle: fn(RunId, Observation) fails io.Error) -> Skipped? {
   var skipped: Skipped? = none, line_number = 0
   io.open(@path).each_line(line => {
     line_number += 1
-    if not tasks.yield_now() { fail io.error(@path, :canceled) }
+    @let_others_run()
     if line.trim().is_empty() { return }
     (id, observation) = observations.parse_line(line) catch e {
       if edit skipped is some(earlier) {
@@ -34,13 +35,31 @@ pub fn Upload.each_observation(self, handle: fn(RunId, Observation) fails io.Err
         skipped = Skipped { count: 1, first_line: line_number, reason: "{e}" }
       }
 
-      return
+      return @each_salvaged(line, handle)
     }
 
     handle(id, observation)
   })
 
   skipped
+}
+
+fn Upload.each_salvaged(self, line: [u8], handle: fn(RunId, Observation) fails io.Error) {
+  var at = 0
+  while line[at..].find('{') is some(offset) {
+    @let_others_run()
+    found = salvage.observation_at(line, at + offset) else {
+      at += offset + 1
+      continue
+    }
+
+    handle(found.id, found.observation)
+    at = found.end
+  }
+}
+
+fn Upload.let_others_run(self) {
+  if not tasks.yield_now() { fail io.error(@path, :canceled) }
 }
 
 // Passes each upload to `handle`, which returns false if it should be tried again. Returns false if

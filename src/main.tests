@@ -140,6 +140,22 @@ test "a line that was cut off is logged once, and the rest of its upload is kept
   })
 }
 
+test "a line that breaks off, and is sent again onto the same file, is alerted and kept" {
+  with_machine(() => {
+    process = start_command(worker())
+    crack = line("a", 2, 90, severe)
+    broken = joints("a", [1]) + crack[..each(1, 40, crack.size - 2)]
+    write_file("in/a.jsonl", broken)
+    wait(1s)
+    expect names_in("alerts").is_empty() and saved("a") == [1]
+
+    write_file("in/a.jsonl", broken + crack + joints("a", [3]))
+    expect becomes_true(1s, () => names_in("alerts").size == 1 and saved("a") == [1, 2, 3])
+    wait(1m)
+    expect process.stderr().count("SEVERE") == 1
+  })
+}
+
 test "a damaged survey is left alone, and holds up neither its alerts nor other runs" {
   with_machine(() => {
     write_file("out/surveys/{label("a")}.json", "damaged")
