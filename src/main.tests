@@ -90,6 +90,26 @@ test "a damaged line or a rival observation doesn't hide a severe crack" {
   })
 }
 
+test "severe cracks that differ in just one thing each get an alert" {
+  with_machine(() => {
+    first = line("a", 2, 90, severe)
+    others = [
+      ("fleet", "tyburn"),
+      ("01-07", "01-08"),
+      (`"a"`, `"b"`),
+      ("upstream", "downstream"),
+      (":2,", ":3,"),
+      (":90,", ":-90,"),
+      (":5,", ":4,"),
+      (":12", ":1"),
+      (`,"clock":12`, ""),
+    ].map(((before, after)) => first.replace(before, after))
+    write_file("in/a.jsonl", first + others.join(""))
+    expect run_command("{worker()} --once").exit_code == 0
+    expect names_in("alerts").size == 10
+  })
+}
+
 test "an alert that can't be saved is tried again" {
   with_machine(() => {
     _ = start_command(worker())
@@ -238,6 +258,19 @@ test "what the archive failed for is reported next time, and only then" {
   })
 }
 
+test "a report that's deleted or damaged is made again from its survey" {
+  with_machine(() => {
+    write_file("in/a.jsonl", whole_run("a").join(""))
+    expect run_command("{worker()} --once").exit_code == 0
+    remove_file("in/a.jsonl")
+
+    report_file = "out/reports/{label("a")}.json"
+    if each(true, false) { remove_file(report_file) } else { write_file(report_file, "damaged") }
+    expect run_command("{worker()} --once").exit_code == 0
+    expect verdict("a") == "c1 worse, c2 gone"
+  })
+}
+
 // ## Several things at once
 
 test "alerts and assembly carry on while every call to the archive is stuck" {
@@ -255,6 +288,16 @@ test "alerts and assembly carry on while every call to the archive is stuck" {
 
     set_peer("archive", :ok)
     expect becomes_true(2m, () => runs.all(run => verdict(run) == "c1 worse, c2 gone"))
+  })
+}
+
+test "with --once too, an alert doesn't wait for the archive" {
+  with_machine(() => {
+    set_peer("archive", :stall)
+    write_file("in/a.jsonl", whole_run("a").join(""))
+    process = start_command("{worker()} --once")
+    expect becomes_true(500ms, () => names_in("alerts").size == 1)
+    expect process.exit_code() is none and verdict("a") == "no report"
   })
 }
 
@@ -302,6 +345,19 @@ test "whatever fails, the next run finishes the work" {
 
     expect verdict("a") == "c1 worse, c2 gone"
     expect saved("a") == [1, 2, 3, 4, 5] and names_in("alerts").size == 1
+  })
+}
+
+test "whatever fails, a survey keeps what came from uploads that have since been deleted" {
+  with_machine(() => {
+    write_file("in/a-1.jsonl", whole_run("a")[..3].join(""))
+    expect run_command("{worker()} --once").exit_code == 0
+    remove_file("in/a-1.jsonl")
+
+    write_file("in/a-2.jsonl", whole_run("a")[3..].join(""))
+    second = simulate(() => run_command("{worker()} --once --archive-timeout 10s"))
+    if second.exit_code != 0 { expect run_command("{worker()} --once").exit_code == 0 }
+    expect saved("a") == [1, 2, 3, 4, 5] and verdict("a") == "c1 worse, c2 gone"
   })
 }
 
