@@ -4,33 +4,48 @@ import ./baseline { Landmark }
 import ./cable
 import ./observations { Observation, Sight }
 
-// Stands for the entry manhole where a position in a list of observations is expected.
+// Stands for the entry manhole where a position in a list of observations or landmarks is expected.
 pub const entry = -1
 
 // The cable read `reading` at a landmark that's really `cm` from the entry.
-pub data Anchor { observation: Int, reading: Int, cm: Int }
+pub data Anchor { observation: Int, landmark: Int, reading: Int, cm: Int }
 
 pub fn of(matches: [Match], landmarks: [Landmark], seen: [Observation]) -> List<Anchor> {
-  var anchors: List<Anchor> = [Anchor { observation: entry, reading: 0, cm: 0 }]
+  var anchors: List<Anchor> = [Anchor { observation: entry, landmark: entry, reading: 0, cm: 0 }]
   for pair in matches {
     Match { landmark, observation } = pair
-    anchors.push(Anchor { observation, reading: seen[observation].cm, cm: landmarks[landmark].cm })
+    anchors.push(Anchor {
+      observation,
+      landmark,
+      reading: seen[observation].cm,
+      cm: landmarks[landmark].cm,
+    })
   }
 
   anchors
 }
 
+// Whether the anchors account for what the crawler saw, and for what it should have seen. `passed`
+// is the number of known joints and side pipes that it went by with a clear view.
+pub fn are_convincing(anchors: [Anchor], seen: [Observation], passed: Int) -> Bool {
+  fit_what_was_seen(anchors, seen)
+    and 2 * count_matched(anchors, seen, sight => sight is :joint | :side_pipe(_)) >= passed
+}
+
 // Whether at least half of each kind of landmark that the crawler saw was matched. Joints alone
 // would match in almost any tunnel, and from either end.
-pub fn are_convincing(anchors: [Anchor], seen: [Observation]) -> Bool {
+fn fit_what_was_seen(anchors: [Anchor], seen: [Observation]) -> Bool {
   is_half_matched(anchors, seen, sight => sight is :joint)
     and is_half_matched(anchors, seen, sight => sight is :side_pipe(_))
     and is_half_matched(anchors, seen, sight => sight is :manhole)
 }
 
 fn is_half_matched(anchors: [Anchor], seen: [Observation], is_of_kind: fn(Sight) -> Bool) -> Bool {
-  2 * anchors.count(each => each.observation != entry and is_of_kind(seen[each.observation].sight))
-    >= seen.count(each => is_of_kind(each.sight))
+  2 * count_matched(anchors, seen, is_of_kind) >= seen.count(each => is_of_kind(each.sight))
+}
+
+fn count_matched(anchors: [Anchor], seen: [Observation], is_of_kind: fn(Sight) -> Bool) -> Int {
+  anchors.count(each => each.observation != entry and is_of_kind(seen[each.observation].sight))
 }
 
 // Where something is, in centimetres from the entry. It's between `low` and `high`, which are far

@@ -2,9 +2,9 @@ import ./samples { joint, manhole, side_pipe }
 
 // The cable gained 80 cm between the joints at 1 m and 4 m.
 const slipped: List<Anchor> = [
-  Anchor { observation: entry, reading: 0, cm: 0 },
-  Anchor { observation: 1, reading: 100, cm: 100 },
-  Anchor { observation: 4, reading: 480, cm: 400 },
+  Anchor { observation: entry, landmark: entry, reading: 0, cm: 0 },
+  Anchor { observation: 1, landmark: 0, reading: 100, cm: 100 },
+  Anchor { observation: 4, landmark: 1, reading: 480, cm: 400 },
 ]
 
 test "a place is exact where the cable held, and a range where it slipped" {
@@ -19,13 +19,20 @@ test "past the last anchor, a place is less sure the further it is" {
 }
 
 fn matching(observations: [Int]) -> List<Anchor> {
-  observations.map(observation => Anchor { observation, reading: 0, cm: 0 })
+  observations.map(observation => Anchor { observation, landmark: observation, reading: 0, cm: 0 })
 }
 
 test "matching joints don't make up for the wrong side pipes or the wrong length" {
   seen = [joint(1, 100), joint(2, 200), side_pipe(3, 250, 3), manhole(4, 300)]
-  expect are_convincing(matching([entry, 0, 2, 3]), seen)
-  expect not are_convincing(matching([entry, 2, 3]), seen)
-  expect not are_convincing(matching([entry, 0, 1, 3]), seen)
-  expect not are_convincing(matching([entry, 0, 1, 2]), seen)
+  expect are_convincing(matching([entry, 0, 2, 3]), seen, 3)
+  expect not are_convincing(matching([entry, 2, 3]), seen, 3)
+  expect not are_convincing(matching([entry, 0, 1, 3]), seen, 3)
+  expect not are_convincing(matching([entry, 0, 1, 2]), seen, 3)
+}
+
+test "half of the landmarks that the crawler passed have to be matched, and a manhole isn't one" {
+  seen = [joint(1, 100), side_pipe(2, 250, 3), manhole(3, 900)]
+  expect are_convincing(matching([entry, 0, 1, 2]), seen, 4)
+  expect not are_convincing(matching([entry, 0, 1, 2]), seen, 5)
+  expect not are_convincing(matching([entry, 0]), [manhole(1, 900)], 1)
 }

@@ -1,11 +1,17 @@
 // Which parts of a tunnel a crawler is known to have covered.
 //
 // Either the cable or the alignment could be wrong, so a stretch counts only if both vouch for it.
-// It lies between two matched landmarks, and the readings reach past it even at their worst.
+// It lies between two matched landmarks, and the readings reach past it even at their worst. A
+// camera can also fail without saying so, which shows only in the landmarks that it misses.
 import ./alignment
 import ./anchors { Anchor, entry }
+import ./baseline { Landmark }
 import ./cable
 import ./observations { Observation }
+import ./spans { Span }
+
+// A crawler that's working overlooks a landmark now and then, but seldom two in a row.
+const max_missed_in_a_row = 1
 
 // From observation `first` to observation `last`, the crawler's view and its upload were unbroken.
 pub data View { first: Int, last: Int }
@@ -13,7 +19,38 @@ pub data View { first: Int, last: Int }
 // In centimetres from the entry, including both ends.
 pub data Stretch { from: Int, to: Int, view: View }
 
-pub fn stretches(seen: [Observation], tied: [Anchor], length: Int) -> List<Stretch> {
+pub fn covered(seen: [Observation], tied: [Anchor], length: Int) -> List<Span> {
+  spans.common(
+    stretches(seen, tied, length).map(stretch => Span { from_cm: stretch.from, to_cm: stretch.to }),
+    where_landmarks_were_noticed(tied),
+  )
+}
+
+// How many of the known landmarks the crawler went by with a clear view, going by its cable alone.
+pub fn count_passed(landmarks: [Landmark], seen: [Observation], length: Int) -> Int {
+  views(seen).sum(view => {
+    Span { from_cm, to_cm } = by_cable(view, seen, length)
+    first = landmarks.partition_point(landmark => landmark.cm <= from_cm)
+    landmarks[first..].partition_point(landmark => landmark.cm < to_cm)
+  })
+}
+
+fn where_landmarks_were_noticed(tied: [Anchor]) -> List<Span> {
+  var found = List<Span>()
+  for i in 1..tied.size {
+    (before, after) = (tied[i - 1], tied[i])
+    if after.landmark - before.landmark - 1 > max_missed_in_a_row { continue }
+    if edit found.last() is some(last) and last.to_cm == before.cm {
+      last.to_cm = after.cm
+    } else {
+      found.push(Span { from_cm: before.cm, to_cm: after.cm })
+    }
+  }
+
+  found
+}
+
+fn stretches(seen: [Observation], tied: [Anchor], length: Int) -> List<Stretch> {
   claim every stretch in result { was_covered(stretch, seen, tied, length) }
 
   views(seen).filter_map(view => stretch_in(view, seen, tied, length))
@@ -42,6 +79,14 @@ fn stretch_in(view: View, seen: [Observation], tied: [Anchor], length: Int) -> S
   last_anchor = try tied.get(tied.partition_point(anchor => anchor.observation <= view.last) - 1)
   if first_anchor.observation > view.last or last_anchor.observation < view.first { return none }
 
+  sure = by_cable(view, seen, length)
+  from = max(first_anchor.cm, sure.from_cm)
+  to = min(last_anchor.cm, sure.to_cm)
+  if from < to { Stretch { from, to, view } } else { none }
+}
+
+// What a view takes in even if the cable is at its worst. A short view's ends are out of order.
+fn by_cable(view: View, seen: [Observation], length: Int) -> Span {
   latest_start = if view.first == entry {
     0
   } else {
@@ -50,10 +95,7 @@ fn stretch_in(view: View, seen: [Observation], tied: [Anchor], length: Int) -> S
 
   end = seen[view.last]
   earliest_end = if end.sight is :manhole { length } else { end.cm - cable.max_error(end.cm) }
-
-  from = max(first_anchor.cm, latest_start)
-  to = min(last_anchor.cm, earliest_end)
-  if from < to { Stretch { from, to, view } } else { none }
+  Span { from_cm: latest_start, to_cm: earliest_end }
 }
 
 pub spec fn was_covered(

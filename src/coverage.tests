@@ -1,4 +1,3 @@
-import ./baseline { Landmark }
 import ./observations { Sight }
 import ./samples { joint, manhole }
 
@@ -9,11 +8,14 @@ fn whole_run() -> List<Observation> {
   List.filled_by(9, i => joint(i + 1, 500 * (i + 1))) + [manhole(10, length)]
 }
 
-fn covered(seen: [Observation]) -> List<(Int, Int)> {
-  landmarks = List.filled_by(9, i => Landmark { cm: 500 * (i + 1), kind: :joint })
-    + [Landmark { cm: length, kind: :manhole }]
+const landmarks: List<Landmark> = List.filled_by(9, i => Landmark {
+  cm: 500 * (i + 1),
+  kind: :joint,
+}) + [Landmark { cm: length, kind: :manhole }]
+
+fn covered_by(seen: [Observation]) -> List<(Int, Int)> {
   tied = anchors.of(alignment.align(landmarks, seen), landmarks, seen)
-  stretches(seen, tied, length).map(stretch => (stretch.from, stretch.to))
+  covered(seen, tied, length).map(span => (span.from_cm, span.to_cm))
 }
 
 fn with_fifth(sight: Sight) -> List<Observation> {
@@ -22,25 +24,45 @@ fn with_fifth(sight: Sight) -> List<Observation> {
   seen
 }
 
-test "a whole run covers the whole tunnel" { expect covered(whole_run()) == [(0, length)] }
+test "a whole run covers the whole tunnel" { expect covered_by(whole_run()) == [(0, length)] }
 
 test "a run that stops short is trusted only as far as its cable" {
-  expect covered(whole_run()[..6]) == [(0, 3000 - 360)]
+  expect covered_by(whole_run()[..6]) == [(0, 3000 - 360)]
 }
 
 test "and no further than its last landmark" {
-  expect covered(with_fifth(:abandoned)[..5]) == [(0, 2000)]
+  expect covered_by(with_fifth(:abandoned)[..5]) == [(0, 2000)]
 }
 
 test "a missing observation leaves a gap, with a margin on both sides" {
-  expect covered(whole_run().filter(each => each.seq != 5)) == [(0, 1660), (3360, length)]
-  expect covered(whole_run()[1..]) == [(1320, length)]
+  expect covered_by(whole_run().filter(each => each.seq != 5)) == [(0, 1660), (3360, length)]
+  expect covered_by(whole_run()[1..]) == [(1320, length)]
 }
 
 test "so does a lost view" {
-  expect covered(with_fifth(:view_lost)) == [(0, 2000), (3360, length)]
+  expect covered_by(with_fifth(:view_lost)) == [(0, 2000), (3360, length)]
 }
 
 test "reaching the far manhole doesn't cover the way there" {
-  expect covered([manhole(10, length)]).is_empty() and covered([]).is_empty()
+  expect covered_by([manhole(10, length)]).is_empty() and covered_by([]).is_empty()
+}
+
+// A whole run whose camera missed some joints without saying so, and so left no gap in its count.
+fn overlooking(places: [Int]) -> List<Observation> {
+  left = whole_run().filter(each => not places.has(each.cm))
+  List.filled_by(left.size, i => Observation { ..left[i], seq: i + 1 })
+}
+
+test "one overlooked landmark leaves no gap, but two in a row do" {
+  expect covered_by(overlooking([500, 1500, 4500])) == [(0, length)]
+  expect covered_by(overlooking([2000, 2500])) == [(0, 1500), (3000, length)]
+  expect covered_by(overlooking([500, 1000, 4000, 4500])) == [(1500, 3500)]
+  expect covered_by([manhole(1, length)]).is_empty()
+}
+
+test "a landmark counts as passed only where the crawler could surely see" {
+  expect count_passed(landmarks, each(whole_run(), [manhole(1, length)]), length) == 9
+  expect count_passed(landmarks, with_fifth(:view_lost), length) == 7
+  expect count_passed(landmarks, whole_run()[..6], length) == 5
+  expect count_passed(landmarks, [manhole(10, length)], length) == 0
 }

@@ -7,6 +7,7 @@ import ./baseline { Baseline, KnownCrack, turn_clock }
 import ./coverage { Stretch }
 import ./observations { Entry, Grade, Hour, Observation, RunId }
 import ./pairing { Sighting }
+import ./spans { Span }
 import ./surveys { Survey }
 
 pub table Status | priority: Int {
@@ -29,8 +30,6 @@ pub data Finding {
 }
 
 pub type Warning = incomplete | disputed | poorly_aligned | no_earlier_survey
-
-pub data Span { from_cm: Int, to_cm: Int }
 
 pub data Report is Json {
   survey: RunId,
@@ -92,10 +91,11 @@ pub fn compare(survey: Survey, earlier: Baseline) -> Report {
   tied = anchors_of(survey, earlier)
 
   var warnings = warnings_about(survey)
-  if not anchors.are_convincing(tied, seen) { warnings.push(:poorly_aligned) }
+  passed = coverage.count_passed(earlier.landmarks_from(entry), seen, earlier.length_cm)
+  if not anchors.are_convincing(tied, seen, passed) { warnings.push(:poorly_aligned) }
   is_trusted = not warnings.has(:disputed) and not warnings.has(:poorly_aligned)
-  covered: List<Stretch> = if is_trusted {
-    coverage.stretches(seen, tied, earlier.length_cm)
+  covered: List<Span> = if is_trusted {
+    coverage.covered(seen, tied, earlier.length_cm)
   } else {
     []
   }
@@ -107,7 +107,9 @@ pub fn compare(survey: Survey, earlier: Baseline) -> Report {
     compared_with: earlier.date,
     measured_from: :upstream,
     warnings,
-    covered: covered.map(each => span_of(each, earlier, entry)).sorted_by(span => span.from_cm),
+    covered: covered
+      .map(each => span_from_upstream(each, earlier, entry))
+      .sorted_by(span => span.from_cm),
     findings: by_priority(findings.map(each => from_upstream(each, earlier, entry))),
   }
 }
@@ -137,11 +139,9 @@ fn sightings_in(seen: [Observation], tied: [Anchor]) -> List<Sighting> {
 }
 
 // Everything here is measured from the crawler's entry.
-fn findings_for(known: [KnownCrack], sightings: [Sighting], covered: [Stretch]) -> List<Finding> {
+fn findings_for(known: [KnownCrack], sightings: [Sighting], covered: [Span]) -> List<Finding> {
   claim every finding in result {
-    if finding.status is :gone {
-      any stretch in covered { stretch.from <= finding.cm <= stretch.to }
-    }
+    if finding.status is :gone { spans.include(covered, finding.cm) }
   }
 
   claim result.size >= known.size
@@ -152,8 +152,7 @@ fn findings_for(known: [KnownCrack], sightings: [Sighting], covered: [Stretch]) 
   of_known = List.filled_by(known.size, i => {
     crack = known[i]
     if partners[i] is some(at) { return matched_finding(crack, sightings[at]) }
-    is_gone = covered.any(stretch => stretch.from <= crack.cm <= stretch.to)
-      and not pairing.has_lookalike(crack, sightings)
+    is_gone = spans.include(covered, crack.cm) and not pairing.has_lookalike(crack, sightings)
     known_finding(crack, if is_gone { :gone } else { :unseen })
   })
 
@@ -183,8 +182,8 @@ fn from_upstream(finding: Finding, earlier: Baseline, entry: Entry) -> Finding {
   }
 }
 
-fn span_of(stretch: Stretch, earlier: Baseline, entry: Entry) -> Span {
-  (a, b) = (earlier.turn(stretch.from, entry), earlier.turn(stretch.to, entry))
+fn span_from_upstream(span: Span, earlier: Baseline, entry: Entry) -> Span {
+  (a, b) = (earlier.turn(span.from_cm, entry), earlier.turn(span.to_cm, entry))
   Span { from_cm: min(a, b), to_cm: max(a, b) }
 }
 

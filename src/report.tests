@@ -74,6 +74,27 @@ test "nothing is gone if the crew named the wrong end" {
   expect not summary(report).contains("gone")
 }
 
+test "nothing is gone if the crawler saw no landmarks on its way" {
+  tunnel = Baseline {
+    ..earlier(),
+    length_cm: 6000,
+    joints: List.filled_by(23, i => baseline.Distance(250 * (i + 1))),
+    side_pipes: [KnownSidePipe { cm: 1400, clock: 2 }, KnownSidePipe { cm: 3900, clock: 9 }],
+  }
+
+  end = Observation { seq: 1, cm: 6000, sight: each(:manhole, :abandoned) }
+  report = compare(survey_of([end]), tunnel)
+  expect report.warnings == [:poorly_aligned] and report.covered.is_empty()
+  expect summary(report) == "unseen steady 500, unseen mended 1500, unseen growing 3300"
+}
+
+test "nor where it stopped seeing them for a while" {
+  seen = [side_pipe(1, 2500, 2), joint(2, 3000), manhole(3, 4000)]
+  report = compare(survey_of(seen), earlier())
+  expect report.covered == [Span { from_cm: 2500, to_cm: 4000 }] and report.warnings.is_empty()
+  expect summary(report) == "unseen steady 500, unseen mended 1500, gone growing 3300"
+}
+
 test "nothing is gone if an observation is disputed" {
   report = compare(survey_of(downhill() + [joint(2, 1001)]), earlier())
   expect report.warnings == [:disputed] and summary(report).contains("unseen mended")

@@ -1,0 +1,24 @@
+// Parts of a tunnel. A list of spans is in order of distance, and they may touch but don't overlap.
+
+// This includes both ends.
+pub data Span { from_cm: Int, to_cm: Int }
+
+pub fn include(spans: [Span], cm: Int) -> Bool {
+  spans.any(span => span.from_cm <= cm <= span.to_cm)
+}
+
+// The parts that are in both lists, leaving out single points.
+pub fn common(a: [Span], b: [Span]) -> List<Span> {
+  claim every cm: Int {
+    if include(result, cm) { include(a, cm) and include(b, cm) }
+  }
+
+  var shared = List<Span>(), i = 0, j = 0
+  while i < a.size and j < b.size {
+    (from_cm, to_cm) = (max(a[i].from_cm, b[j].from_cm), min(a[i].to_cm, b[j].to_cm))
+    if from_cm < to_cm { shared.push(Span { from_cm, to_cm }) }
+    if a[i].to_cm < b[j].to_cm { i += 1 } else { j += 1 }
+  }
+
+  shared
+}
