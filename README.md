@@ -51,7 +51,7 @@ A report lists the stretches that were surely covered, and then its findings in 
 | `gone` | An old crack wasn't found in a stretch that was covered |
 | `no_worse` | It matches an old crack, and has the same grade or a lower one |
 
-Its warnings are `incomplete` if part of the run is missing, `disputed` if two different observations have the same `seq`, `poorly_aligned` if too few landmarks matched, and `no_earlier_survey`. With any but the first, nothing is called gone.
+Its warnings are `incomplete` if part of the run is missing, `disputed` if two different observations have the same `seq`, `poorly_aligned` if too few landmarks matched, `end_unconfirmed` if they'd also fit a run from the other end, and `no_earlier_survey`. With `disputed`, `poorly_aligned` or `no_earlier_survey`, nothing is called gone. With `end_unconfirmed`, a crack is gone only if it's gone whichever end the crawler went in at.
 
 ## What's proved
 - A crack is called gone only where the crawler's view and its upload were unbroken, between two matched landmarks or the entry and one. If the crew named the right end, and the cable is right to within 3 m plus 2%, the crawler really did pass that spot, even if the landmarks were matched wrongly.

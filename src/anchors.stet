@@ -32,11 +32,22 @@ pub fn are_convincing(anchors: [Anchor], seen: [Observation], passed: Int) -> Bo
     and 2 * count_matched(anchors, seen, sight => sight is :joint | :side_pipe(_)) >= passed
 }
 
+// Whether one alignment shows that another, from the tunnel's other end, is wrong. A slip or two
+// will fit evenly spaced joints to either end, so they count only if far more of them match, and
+// not just the first few.
+pub fn rule_out(anchors: [Anchor], others: [Anchor], seen: [Observation]) -> Bool {
+  count_matched(anchors, seen, is_side_pipe) > count_matched(others, seen, is_side_pipe)
+    or count_matched(anchors, seen, is_joint) >= 2 * count_matched(others, seen, is_joint) + 4
+}
+
+fn is_joint(sight: Sight) -> Bool { sight is :joint }
+fn is_side_pipe(sight: Sight) -> Bool { sight is :side_pipe(_) }
+
 // Whether at least half of each kind of landmark that the crawler saw was matched. Joints alone
 // would match in almost any tunnel, and from either end.
 fn fit_what_was_seen(anchors: [Anchor], seen: [Observation]) -> Bool {
-  is_half_matched(anchors, seen, sight => sight is :joint)
-    and is_half_matched(anchors, seen, sight => sight is :side_pipe(_))
+  is_half_matched(anchors, seen, is_joint)
+    and is_half_matched(anchors, seen, is_side_pipe)
     and is_half_matched(anchors, seen, sight => sight is :manhole)
 }
 

@@ -12,14 +12,14 @@ data Thing { cm: Int, sight: Sight }
 // `truths` says what has really become of each old crack.
 data Tunnel { earlier: Baseline, things: List<Thing>, truths: Map<Text, Status> }
 
-fn random_tunnel(edit rng: random.Rng) -> Tunnel {
+fn random_tunnel(cm_per_side_pipe: Int, edit rng: random.Rng) -> Tunnel {
   length = rng.between(3000, 12_000)
   pitch = [100, 150, 250][rng.below(3)]
   joints = List.filled_by((length - 1) / pitch, i => baseline.Distance((i + 1) * pitch))
   var things = joints.map(cm => Thing { cm, sight: :joint })
 
   var side_pipes = List<KnownSidePipe>()
-  for _ in 0..length / 1200 {
+  for _ in 0..length / cm_per_side_pipe {
     pipe = KnownSidePipe { cm: rng.between(1, length - 1), clock: rng.between(1, 12) }
     things.push(Thing { cm: pipe.cm, sight: :side_pipe(SidePipe { clock: pipe.clock }) })
     side_pipes.push(pipe)
@@ -110,28 +110,60 @@ fn crawl(tunnel: Tunnel, is_bad_day: Bool, edit rng: random.Rng) -> Trip {
   Trip { entry: if is_uphill { :downstream } else { :upstream }, arrived, watched }
 }
 
-fn survey_with(seed: u64, is_bad_day: Bool) -> (Tunnel, Trip, Report) {
-  var rng = random.new(seed)
-  tunnel = random_tunnel(edit rng)
-  trip = crawl(tunnel, is_bad_day, edit rng)
-  (tunnel, trip, report.compare(survey_of(trip.arrived, trip.entry), tunnel.earlier))
+// No tunnel is over 120 m long, so the last of these has no side pipes.
+table Street | cm_per_side_pipe: Int {
+  busy       | 1200
+  quiet      | 5000
+  empty      | 20_000
 }
 
-test "what's called covered or gone was really watched" (seed: u64, is_bad_day: Bool) {
-  (_, trip, result) = survey_with(seed, is_bad_day)
+data Job { street: Street = :busy, names_wrong_end: Bool = false }
+
+fn survey_with(seed: u64, is_bad_day: Bool, job: Job) -> (Tunnel, Trip, Report) {
+  var rng = random.new(seed)
+  tunnel = random_tunnel(job.street.cm_per_side_pipe, edit rng)
+  trip = crawl(tunnel, is_bad_day, edit rng)
+  named: Entry = if (trip.entry is :upstream) != job.names_wrong_end {
+    :upstream
+  } else {
+    :downstream
+  }
+
+  (tunnel, trip, report.compare(survey_of(trip.arrived, named), tunnel.earlier))
+}
+
+fn claims_only_what_was_watched(seed: u64, is_bad_day: Bool, job: Job) -> Bool {
+  (_, trip, result) = survey_with(seed, is_bad_day, job)
   places = result.findings.filter(each => each.status is :gone).map(each => each.cm)
     + result.covered.flat_map(span => [span.from_cm, span.to_cm])
-  for cm in places { expect trip.watched.any(((from, to)) => from <= cm <= to) }
+  places.all(cm => trip.watched.any(((from, to)) => from <= cm <= to))
+}
+
+test "what's called covered or gone was really watched" (seed: u64, is_bad_day: Bool, job: Job) {
+  expect claims_only_what_was_watched(seed, is_bad_day, job)
+}
+
+test "even where a run's only joint matched from the wrong end, and not from the right one" {
+  expect claims_only_what_was_watched(4458, true, Job { street: :empty, names_wrong_end: true })
+}
+
+test "a report warns if the crew named the wrong end" (
+  seed: u64,
+  is_bad_day: Bool,
+  street: Street,
+) {
+  (_, _, result) = survey_with(seed, is_bad_day, Job { street, names_wrong_end: true })
+  expect result.warnings.has(:poorly_aligned) or result.warnings.has(:end_unconfirmed)
 }
 
 // What has really become of each old crack, beside what the report says.
-fn verdicts(seed: u64, is_bad_day: Bool) -> List<(Status, Status)> {
-  (tunnel, _, result) = survey_with(seed, is_bad_day)
+fn verdicts(seed: u64, is_bad_day: Bool, job: Job = Job {}) -> List<(Status, Status)> {
+  (tunnel, _, result) = survey_with(seed, is_bad_day, job)
   result.findings.filter_map(each => each.id.map(id => (tunnel.truths[id], each.status)))
 }
 
-test "no crack that's still there is called gone" (seed: u64, is_bad_day: Bool) {
-  expect verdicts(seed, is_bad_day).all(((truth, said)) => said != :gone or truth == :gone)
+test "no crack that's still there is called gone" (seed: u64, is_bad_day: Bool, job: Job) {
+  expect verdicts(seed, is_bad_day, job).all(((truth, said)) => said != :gone or truth == :gone)
 }
 
 test "nor is one whose sighting went to its neighbour, in an alignment that's out by a pipe" {

@@ -14,8 +14,9 @@ with scenarios
 // The archive knows one tunnel, which is 20 m long and has two cracks.
 data FakeArchive {}
 
-const fleet = `{"tunnel":"fleet","date":"2025-06-01","length_cm":2000,"joints":[500,1000,1500],`
-  + `"side_pipes":[],"cracks":[{"id":"c1","cm":200,"grade":1},{"id":"c2","cm":1700,"grade":2}]}`
+const fleet = `{"tunnel":"fleet","date":"2025-06-01","length_cm":2000,"joints":[500,1500],`
+  + `"side_pipes":[{"cm":1000,"clock":3}],`
+  + `"cracks":[{"id":"c1","cm":200,"grade":1},{"id":"c2","cm":1700,"grade":2}]}`
 
 FakeArchive is Peers {
   fn respond(self, request: PeerRequest) -> FakeResponse {
@@ -194,7 +195,7 @@ fn whole_run(run: Str) -> List<Text> {
   [
     line(run, 1, 205, `"crack","grade":4`),
     line(run, 2, 505, joint),
-    line(run, 3, 1090, joint),
+    line(run, 3, 1090, `"side_pipe","clock":3`),
     line(run, 4, 1590, joint),
     line(run, 5, 2090, `"manhole"`),
   ]

@@ -55,6 +55,10 @@ pub fn parse_line(text: [u8]) -> (RunId, Observation) {
 // The run's name in file names and in the log. A Name has no dots, so no two runs share one.
 pub fn RunId.label(self) -> Text { "{@tunnel}.{@date}.{@run}.{@entry.name}" }
 
+pub fn Entry.opposite(self) -> Entry {
+  if self is :upstream { :downstream } else { :upstream }
+}
+
 pub fn Crack.is_severe(self) -> Bool { @grade >= 4 }
 
 pub fn Sight.ends_run(self) -> Bool { self is :manhole | :abandoned }

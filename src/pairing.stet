@@ -1,8 +1,8 @@
 // Decides which of a run's cracks are ones that the earlier survey knew of.
-import ./anchors { Place }
+import ./anchors { Anchor, Place }
 import ./baseline { KnownCrack }
 import ./cable
-import ./observations { Crack, Hour }
+import ./observations { Crack, Hour, Observation }
 
 // How far apart two surveys may put the same crack, once they're aligned.
 const tolerance_cm = 30
@@ -12,6 +12,18 @@ const max_candidates_each_side = 64
 
 // A crack that the crawler saw.
 pub data Sighting { seq: Int, place: Place, crack: Crack }
+
+pub fn sightings_in(seen: [Observation], tied: [Anchor]) -> List<Sighting> {
+  var sightings = List<Sighting>()
+  for at, observation in seen {
+    if observation.sight is :crack(crack) {
+      place = anchors.place(tied, at, observation.cm)
+      sightings.push(Sighting { seq: observation.seq, place, crack })
+    }
+  }
+
+  sightings
+}
 
 // Positions in the lists of known cracks and of sightings.
 data Candidate { known: Size, sighting: Size, difference: Int }
@@ -72,7 +84,7 @@ fn candidates(known: [KnownCrack], sightings: [Sighting]) -> List<Candidate> {
     nearest = known.partition_point(crack => crack.cm < sighting.place.cm)
     first = max(0, nearest - max_candidates_each_side)
     for i in first..min(known.size, nearest + max_candidates_each_side) {
-      if could_be(known[i], sighting, tolerance_cm) {
+      if could_be(known[i].cm, known[i].clock, sighting, tolerance_cm) {
         found.push(Candidate { known: i, sighting: at, difference: difference(known[i], sighting) })
       }
     }
@@ -81,9 +93,9 @@ fn candidates(known: [KnownCrack], sightings: [Sighting]) -> List<Candidate> {
   found
 }
 
-fn could_be(known: KnownCrack, sighting: Sighting, margin: Int) -> Bool {
-  sighting.place.low - margin <= known.cm <= sighting.place.high + margin
-    and could_be_same_wall(known.clock, sighting.crack.clock)
+fn could_be(cm: Int, clock: Hour?, sighting: Sighting, margin: Int) -> Bool {
+  sighting.place.low - margin <= cm <= sighting.place.high + margin
+    and could_be_same_wall(clock, sighting.crack.clock)
 }
 
 fn could_be_same_wall(a: Hour?, b: Hour?) -> Bool {
@@ -99,8 +111,8 @@ fn difference(known: KnownCrack, sighting: Sighting) -> Int {
 
 // Whether a known crack that has no match may have been seen all the same. Sightings that have a
 // match count too, since an alignment that's out by a pipe can give a crack to its neighbour.
-pub fn has_lookalike(known: KnownCrack, sightings: [Sighting]) -> Bool {
-  sightings.any(sighting => could_be(known, sighting, cable.max_error(known.cm)))
+pub fn has_lookalike(cm: Int, clock: Hour?, sightings: [Sighting]) -> Bool {
+  sightings.any(sighting => could_be(cm, clock, sighting, cable.max_error(cm)))
 }
 
 pub spec fn is_near(known: KnownCrack, sighting: Sighting, margin: Int) -> Bool {

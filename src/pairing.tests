@@ -36,7 +36,7 @@ test "where the cable slipped, a crack may be anywhere in its range" {
 }
 
 test "a lookalike is on the same part of the wall, and within the cable's error" {
-  expect has_lookalike(known_at(100), [seen_at(each(120, 402))])
-  expect not has_lookalike(known_at(100), [seen_at(403)])
-  expect not has_lookalike(known_at(100, clock: 3), [seen_at(100, clock: 9)])
+  expect has_lookalike(100, none, [seen_at(each(120, 402))])
+  expect not has_lookalike(100, none, [seen_at(403)])
+  expect not has_lookalike(100, 3, [seen_at(100, clock: 9)])
 }

@@ -1,12 +1,12 @@
 // Compares a survey with an earlier one, and says what has become of each crack.
 import json { Json }
 import time
-import ./alignment
-import ./anchors { Anchor }
+import ./anchors
 import ./baseline { Baseline, KnownCrack, turn_clock }
 import ./coverage { Stretch }
-import ./observations { Entry, Grade, Hour, Observation, RunId }
+import ./observations { Entry, Grade, Hour, RunId }
 import ./pairing { Sighting }
+import ./routes { Route }
 import ./spans { Span }
 import ./surveys { Survey }
 
@@ -29,7 +29,7 @@ pub data Finding {
   grade: Grade? = none,
 }
 
-pub type Warning = incomplete | disputed | poorly_aligned | no_earlier_survey
+pub type Warning = incomplete | disputed | poorly_aligned | end_unconfirmed | no_earlier_survey
 
 pub data Report is Json {
   survey: RunId,
@@ -47,7 +47,7 @@ pub fn Report.count(self, status: Status) -> Int { @findings.count(each => each.
 pub fn first(survey: Survey) -> Report {
   claim every finding in result.findings { finding.status is :new }
 
-  sightings = sightings_in(survey.observations, anchors.of([], [], []))
+  sightings = pairing.sightings_in(survey.observations, anchors.of([], [], []))
   Report {
     survey: survey.id,
     observations: survey.observations.size,
@@ -68,7 +68,7 @@ pub fn compare(survey: Survey, earlier: Baseline) -> Report {
           and coverage.was_covered(
             stretch,
             survey.observations,
-            anchors_of(survey, earlier),
+            Route.from(survey.id.entry, survey.observations, earlier).tied,
             earlier.length_cm,
           )
       }
@@ -88,35 +88,38 @@ pub fn compare(survey: Survey, earlier: Baseline) -> Report {
 
   entry = survey.id.entry
   seen = survey.observations
-  tied = anchors_of(survey, earlier)
+  named = Route.from(entry, seen, earlier)
 
   var warnings = warnings_about(survey)
-  passed = coverage.count_passed(earlier.landmarks_from(entry), seen, earlier.length_cm)
-  if not anchors.are_convincing(tied, seen, passed) { warnings.push(:poorly_aligned) }
+  if not named.is_convincing(seen, earlier) { warnings.push(:poorly_aligned) }
   is_trusted = not warnings.has(:disputed) and not warnings.has(:poorly_aligned)
-  covered: List<Span> = if is_trusted {
-    coverage.covered(seen, tied, earlier.length_cm)
-  } else {
-    []
+
+  // If the crawler could have come from either end, a crack has to be gone on both readings.
+  rival = if is_trusted { named.rival(seen, earlier) } else { none }
+  var covered: List<Span> = if is_trusted { named.covered(seen, earlier) } else { [] }
+  if rival is some(other) {
+    warnings.push(:end_unconfirmed)
+    covered = spans.common(covered, other.covered(seen, earlier))
   }
 
-  findings = findings_for(earlier.cracks_from(entry), sightings_in(seen, tied), covered)
+  findings = findings_for(earlier.cracks_from(entry), named.sightings).map(each => {
+    finding = from_upstream(each, earlier, entry)
+    is_gone = finding.status is :unseen
+      and spans.include(covered, finding.cm)
+      and not named.may_have_seen(finding.cm, finding.clock, earlier)
+      and not (rival is some(other) and other.may_have_seen(finding.cm, finding.clock, earlier))
+    if is_gone { Finding { ..finding, status: :gone } } else { finding }
+  })
+
   Report {
     survey: survey.id,
     observations: seen.size,
     compared_with: earlier.date,
     measured_from: :upstream,
     warnings,
-    covered: covered
-      .map(each => span_from_upstream(each, earlier, entry))
-      .sorted_by(span => span.from_cm),
-    findings: by_priority(findings.map(each => from_upstream(each, earlier, entry))),
+    covered,
+    findings: by_priority(findings),
   }
-}
-
-fn anchors_of(survey: Survey, earlier: Baseline) -> List<Anchor> {
-  landmarks = earlier.landmarks_from(survey.id.entry)
-  anchors.of(alignment.align(landmarks, survey.observations), landmarks, survey.observations)
 }
 
 fn warnings_about(survey: Survey) -> List<Warning> {
@@ -126,34 +129,17 @@ fn warnings_about(survey: Survey) -> List<Warning> {
   warnings
 }
 
-fn sightings_in(seen: [Observation], tied: [Anchor]) -> List<Sighting> {
-  var sightings = List<Sighting>()
-  for at, observation in seen {
-    if observation.sight is :crack(crack) {
-      place = anchors.place(tied, at, observation.cm)
-      sightings.push(Sighting { seq: observation.seq, place, crack })
-    }
-  }
-
-  sightings
-}
-
-// Everything here is measured from the crawler's entry.
-fn findings_for(known: [KnownCrack], sightings: [Sighting], covered: [Span]) -> List<Finding> {
-  claim every finding in result {
-    if finding.status is :gone { spans.include(covered, finding.cm) }
-  }
-
+// Everything here is measured from the crawler's entry. An old crack with no match is unseen.
+fn findings_for(known: [KnownCrack], sightings: [Sighting]) -> List<Finding> {
+  claim every finding in result { finding.status is not :gone }
   claim result.size >= known.size
   claim every i, crack in known { is_about(result[i], crack) }
   claim every finding in result { (finding.status is :worse) == has_risen(finding) }
 
   partners = pairing.pair(known, sightings)
-  of_known = List.filled_by(known.size, i => {
-    crack = known[i]
-    if partners[i] is some(at) { return matched_finding(crack, sightings[at]) }
-    is_gone = spans.include(covered, crack.cm) and not pairing.has_lookalike(crack, sightings)
-    known_finding(crack, if is_gone { :gone } else { :unseen })
+  of_known = List.filled_by(known.size, i => match partners[i] {
+    some(at) => matched_finding(known[i], sightings[at])
+    none => known_finding(known[i], :unseen)
   })
 
   of_known + pairing.unmatched(sightings, partners).map(sighting => new_finding(sighting))
@@ -180,11 +166,6 @@ fn from_upstream(finding: Finding, earlier: Baseline, entry: Entry) -> Finding {
     cm: earlier.turn(finding.cm, entry),
     clock: finding.clock.map(clock => turn_clock(clock, entry)),
   }
-}
-
-fn span_from_upstream(span: Span, earlier: Baseline, entry: Entry) -> Span {
-  (a, b) = (earlier.turn(span.from_cm, entry), earlier.turn(span.to_cm, entry))
-  Span { from_cm: min(a, b), to_cm: max(a, b) }
 }
 
 // Within each status, the highest grades come first.

@@ -1,4 +1,5 @@
 import ./baseline { KnownSidePipe }
+import ./observations { Observation }
 import ./samples { crack, date, joint, manhole, side_pipe, survey_of }
 
 fn earlier() -> Baseline {
@@ -68,10 +69,39 @@ test "a crack whose observation went missing is unseen" {
   expect summary(report) == "new - 2700, unseen growing 3300, gone mended 1500, no_worse steady 500"
 }
 
-test "nothing is gone if the crew named the wrong end" {
+test "nothing is gone if the crew named the wrong end, and a side pipe shows it" {
   report = compare(survey_of(uphill(), :upstream), earlier())
   expect report.warnings == [:poorly_aligned] and report.covered.is_empty()
   expect not summary(report).contains("gone")
+}
+
+// With no side pipe, the tunnel looks the same from both ends.
+fn plain_tunnel() -> Baseline { Baseline { ..earlier(), side_pipes: [] } }
+
+test "in a plain tunnel, a crack is gone only if it's gone whichever end the crawler went in at" {
+  seen = [
+    crack(1, 500, 3),
+    joint(2, 1000),
+    joint(3, 2000),
+    joint(4, 3000),
+    crack(5, 3300, 1, 3),
+    manhole(6, 4000),
+  ]
+
+  right = compare(survey_of(seen, :upstream), plain_tunnel())
+  expect summary(right) == "gone mended 1500, no_worse steady 500, no_worse growing 3300"
+
+  wrong = compare(survey_of(seen, :downstream), plain_tunnel())
+  expect summary(wrong)
+    == "new - 3500, new - 700, unseen steady 500, unseen growing 3300, gone mended 1500"
+  expect right.warnings == [:end_unconfirmed] and wrong.warnings == [:end_unconfirmed]
+}
+
+test "and a run that stops short has covered only what it would have from both" {
+  seen = [joint(1, 1000), joint(2, 2000), joint(3, 3000)]
+  report = compare(survey_of(seen, each(:upstream, :downstream)), plain_tunnel())
+  expect report.covered == [Span { from_cm: 1360, to_cm: 2640 }]
+  expect summary(report) == "unseen steady 500, unseen growing 3300, gone mended 1500"
 }
 
 test "nothing is gone if the crawler saw no landmarks on its way" {

@@ -22,3 +22,8 @@ pub fn common(a: [Span], b: [Span]) -> List<Span> {
 
   shared
 }
+
+// The same parts, measured from the other end of a tunnel.
+pub fn mirrored(spans: [Span], length: Int) -> List<Span> {
+  spans.reversed().map(span => Span { from_cm: length - span.to_cm, to_cm: length - span.from_cm })
+}
