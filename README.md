@@ -63,7 +63,7 @@ Its warnings are `incomplete` if part of the run is missing, `disputed` if two d
 - An answer from the archive is used only if it's of the right tunnel and an earlier day. That's checked on every call.
 
 ## What's only tested
-- That the matches are the right ones, from either end. In simulated tunnels with two slips and no interruptions, over 99% of the cracks that remain get the right status, and over 75% of mended ones are called gone. Nearly all the rest of those stay unseen. None that remains was called gone, even with interruptions.
+- That the matches are the right ones, from either end. In simulated tunnels with two slips and no interruptions, over 99% of the cracks that remain get the right status, and about 74% of mended ones are called gone. Nearly all the rest of those stay unseen. None that remains was called gone, even with interruptions.
 - That every new crack is in the report, and that a crack is ever called gone at all.
 - Reading uploads, and that alerts go out promptly while the archive is stuck.
 - Crews uploading at once, and recovery from kills, power cuts, disk errors and a failing archive.

@@ -10,15 +10,15 @@ const tolerance_cm = 30
 // This keeps time and memory in proportion to the number of cracks, however crowded they are.
 const max_candidates_each_side = 64
 
-// A crack that the crawler saw.
-pub data Sighting { seq: Int, place: Place, crack: Crack }
+// A crack that the crawler saw. `reading` is the cable's, and `place` is the alignment's.
+pub data Sighting { seq: Int, reading: Int, place: Place, crack: Crack }
 
 pub fn sightings_in(seen: [Observation], tied: [Anchor]) -> List<Sighting> {
   var sightings = List<Sighting>()
   for at, observation in seen {
     if observation.sight is :crack(crack) {
       place = anchors.place(tied, at, observation.cm)
-      sightings.push(Sighting { seq: observation.seq, place, crack })
+      sightings.push(Sighting { seq: observation.seq, reading: observation.cm, place, crack })
     }
   }
 
@@ -110,9 +110,14 @@ fn difference(known: KnownCrack, sighting: Sighting) -> Int {
 }
 
 // Whether a known crack that has no match may have been seen all the same. Sightings that have a
-// match count too, since an alignment that's out by a pipe can give a crack to its neighbour.
+// match count too, since an alignment that's out by a pipe can give a crack to its neighbour. An
+// alignment can also be further out than the cable, so either of them may put the sighting near.
 pub fn has_lookalike(cm: Int, clock: Hour?, sightings: [Sighting]) -> Bool {
-  sightings.any(sighting => could_be(cm, clock, sighting, cable.max_error(cm)))
+  sightings.any(sighting => {
+    is_near_by_cable = (sighting.reading - cm).abs() <= cable.max_error(sighting.reading)
+    could_be(cm, clock, sighting, cable.max_error(cm))
+      or (is_near_by_cable and could_be_same_wall(clock, sighting.crack.clock))
+  })
 }
 
 pub spec fn is_near(known: KnownCrack, sighting: Sighting, margin: Int) -> Bool {

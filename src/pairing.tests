@@ -6,7 +6,12 @@ fn known_at(cm: Distance, grade: Grade = 2, clock: Hour? = none) -> KnownCrack {
 }
 
 fn seen_at(cm: Int, grade: Grade = 2, clock: Hour? = none) -> Sighting {
-  Sighting { seq: 1, place: Place { cm, low: cm, high: cm }, crack: Crack { grade, clock } }
+  Sighting {
+    seq: 1,
+    reading: cm,
+    place: Place { cm, low: cm, high: cm },
+    crack: Crack { grade, clock },
+  }
 }
 
 test "a crack matches within 30 cm" {
@@ -36,7 +41,13 @@ test "where the cable slipped, a crack may be anywhere in its range" {
 }
 
 test "a lookalike is on the same part of the wall, and within the cable's error" {
-  expect has_lookalike(100, none, [seen_at(each(120, 402))])
-  expect not has_lookalike(100, none, [seen_at(403)])
+  expect has_lookalike(100, none, [seen_at(each(120, 402, 408))])
+  expect not has_lookalike(100, none, [seen_at(409)])
   expect not has_lookalike(100, 3, [seen_at(100, clock: 9)])
+}
+
+test "either the cable or the alignment may put a lookalike near" {
+  sighting = Sighting { ..seen_at(1000), reading: 2000 }
+  expect has_lookalike(each(687, 1326, 1660, 2340), none, [sighting])
+  expect not has_lookalike(each(686, 1327, 1659, 2341), none, [sighting])
 }

@@ -156,7 +156,7 @@ fn matched_finding(crack: KnownCrack, sighting: Sighting) -> Finding {
 }
 
 fn new_finding(sighting: Sighting) -> Finding {
-  Sighting { seq, place, crack } = sighting
+  Sighting { seq, place, crack, .. } = sighting
   Finding { status: :new, cm: place.cm, clock: crack.clock, seq, grade: crack.grade }
 }
 
