@@ -76,12 +76,16 @@ fn best_extensions(
     run_out = seen[at].cm - start.reading
     expected = start.cm + run_out
     reach = cable.max_error(run_out)
-    nearest = landmarks.partition_point(landmark => landmark.cm < expected)
-    first = max(start.next_landmark, nearest - max_candidates_each_side)
+    nearest = first_at_or_past(expected, landmarks, start.next_landmark)
+    earliest = max(start.next_landmark, nearest - max_candidates_each_side)
+    var first = max(earliest, nearest)
+    while first > earliest and landmarks[first - 1].cm >= expected - reach { first -= 1 }
+
     for candidate in first..min(landmarks.size, nearest + max_candidates_each_side) {
       landmark = landmarks[candidate]
       error = (landmark.cm - expected).abs()
-      if error > reach or not looks_like(seen[at].sight, landmark.kind) { continue }
+      if error > reach { break }
+      if not looks_like(seen[at].sight, landmark.kind) { continue }
 
       missed = if start.observation >= clear_since { candidate - start.next_landmark } else { 0 }
       score = score_of(chain, links) + worth(landmark.kind) - cost(error, run_out, missed)
@@ -94,6 +98,22 @@ fn best_extensions(
   }
 
   best
+}
+
+// The answer is usually within a step or two of `guess`, so the search spreads out from there.
+fn first_at_or_past(cm: Int, landmarks: [Landmark], guess: Int) -> Int {
+  var low = guess, high = guess, step = 1
+  while low > 0 and landmarks[low - 1].cm >= cm {
+    (low, high) = (max(low - step, 0), low)
+    step *= 2
+  }
+
+  while high < landmarks.size and landmarks[high].cm < cm {
+    (low, high) = (high, min(high + step, landmarks.size))
+    step *= 2
+  }
+
+  low + landmarks[low..high].partition_point(landmark => landmark.cm < cm)
 }
 
 // Where a chain has got to.

@@ -59,3 +59,9 @@ test "nothing is matched that's further off than a cable can be" {
 test "either list may be empty" {
   expect align([], run_with(cm => cm)).is_empty() and places([]).is_empty()
 }
+
+test "a search from any guess finds what a plain one does" (places: List<u8>, cm: u8, guess: u8) {
+  landmarks = places.sorted().map(place => Landmark { cm: place, kind: :joint })
+  expect first_at_or_past(cm, landmarks, Int(guess) % (landmarks.size + 1))
+    == places.count(place => place < cm)
+}
