@@ -53,10 +53,9 @@ pub fn Baseline.landmarks_from(self, entry: Entry) -> List<Landmark> {
 
 // The cracks as a crawler would see them, in the order that it would pass them.
 pub fn Baseline.cracks_from(self, entry: Entry) -> List<KnownCrack> {
-  claim every crack in @cracks {
-    any turned in result {
-      turned.id == crack.id and turned.grade == crack.grade and turned.cm == @turn(crack.cm, entry)
-    }
+  claim every crack: KnownCrack {
+    result.count(each => is_same(crack, each.id, @turn(each.cm, entry), each.grade))
+      == @cracks.count(each => is_same(crack, each.id, each.cm, each.grade))
   }
 
   @cracks
@@ -66,4 +65,8 @@ pub fn Baseline.cracks_from(self, entry: Entry) -> List<KnownCrack> {
       clock: crack.clock.map(clock => turn_clock(clock, entry)),
     })
     .sorted_by(crack => crack.cm)
+}
+
+pub spec fn is_same(crack: KnownCrack, id: Text, cm: Int, grade: Grade) -> Bool {
+  crack.id == id and crack.cm == cm and crack.grade == grade
 }

@@ -2,7 +2,7 @@
 import ./anchors { Anchor, Place }
 import ./baseline { KnownCrack }
 import ./cable
-import ./observations { Crack, Hour, Observation }
+import ./observations { Crack, Grade, Hour, Observation }
 
 // How far apart two surveys may put the same crack, once they're aligned.
 const tolerance_cm = 30
@@ -14,8 +14,17 @@ const max_candidates_each_side = 64
 pub data Sighting { seq: Int, reading: Int, place: Place, crack: Crack }
 
 pub fn sightings_in(seen: [Observation], tied: [Anchor]) -> List<Sighting> {
+  claim every key: SightingKey {
+    result.count(each => has_key(each, key)) == seen.count(each => is_crack_with(each, key))
+  }
+
   var sightings = List<Sighting>()
   for at, observation in seen {
+    invariant every key: SightingKey {
+      sightings.count(each => has_key(each, key))
+        == seen[..at].count(each => is_crack_with(each, key))
+    }
+
     if observation.sight is :crack(crack) {
       place = anchors.place(tied, at, observation.cm)
       sightings.push(Sighting { seq: observation.seq, reading: observation.cm, place, crack })
@@ -63,13 +72,48 @@ pub fn pair(known: [KnownCrack], sightings: [Sighting]) -> List<Size?> {
 
 // The sightings that `pair` left without a match.
 pub fn unmatched(sightings: [Sighting], partners: [Size?]) -> List<Sighting> {
-  taken = Set.of(partners.filter_map(partner => partner))
-  var left = List<Sighting>()
-  for at, sighting in sightings {
-    if not taken.has(at) { left.push(sighting) }
+  proved require every partner in partners {
+    if partner is some(at) { at < sightings.size }
   }
 
-  left
+  proved require every i, first in partners {
+    every j, second in partners {
+      if first is not none and first == second { i == j }
+    }
+  }
+
+  claim every key: SightingKey {
+    result.count(each => has_key(each, key))
+        + partners.count(each => points_to(each, sightings, key))
+      == sightings.count(each => has_key(each, key))
+  }
+
+  var left: List<Sighting?> = sightings.map(sighting => some(sighting))
+  for i, partner in partners {
+    invariant left.size == sightings.size
+    invariant every j in i..partners.size {
+      if partners[j] is some(at) { left[at] == sightings[at] }
+    }
+
+    invariant every key: SightingKey {
+      left.count(each => each is some(sighting) and has_key(sighting, key))
+          + partners[..i].count(each => points_to(each, sightings, key))
+        == sightings.count(each => has_key(each, key))
+    }
+
+    if partner is some(at) { left[at] = none }
+  }
+
+  prove partners[..partners.size] == partners
+  rest = left.filter_map(sighting => sighting)
+  prove every key: SightingKey {
+    rest.count(each => has_key(each, key))
+      == left.count(each => each is some(sighting) and has_key(sighting, key))
+  } by {
+    count_present(left, key)
+  }
+
+  rest
 }
 
 fn candidates(known: [KnownCrack], sightings: [Sighting]) -> List<Candidate> {
@@ -122,4 +166,24 @@ pub fn has_lookalike(cm: Int, clock: Hour?, sightings: [Sighting]) -> Bool {
 
 pub spec fn is_near(known: KnownCrack, sighting: Sighting, margin: Int) -> Bool {
   sighting.place.low - known.cm <= margin and known.cm - sighting.place.high <= margin
+}
+
+// What a report shows of the observation behind a finding. Two share a key only in a disputed run.
+pub data SightingKey { seq: Int, grade: Grade }
+
+pub spec fn is_crack_with(observation: Observation, key: SightingKey) -> Bool {
+  observation.seq == key.seq and observation.sight is :crack(crack) and crack.grade == key.grade
+}
+
+pub spec fn has_key(sighting: Sighting, key: SightingKey) -> Bool {
+  sighting.seq == key.seq and sighting.crack.grade == key.grade
+}
+
+pub spec fn points_to(partner: Size?, sightings: [Sighting], key: SightingKey) -> Bool {
+  partner is some(at) and at < sightings.size and has_key(sightings[at], key)
+}
+
+proof fn count_present(sightings: [Sighting?], key: SightingKey) {
+  claim sightings.filter_map(sighting => sighting).count(each => has_key(each, key))
+    == sightings.count(each => each is some(sighting) and has_key(sighting, key))
 }

@@ -4,8 +4,8 @@ import time
 import ./anchors
 import ./baseline { Baseline, KnownCrack, turn_clock }
 import ./coverage { Stretch }
-import ./observations { Entry, Grade, Hour, RunId }
-import ./pairing { Sighting }
+import ./observations { Entry, Grade, Hour, Observation, RunId }
+import ./pairing { Sighting, SightingKey }
 import ./routes { Route }
 import ./spans { Span }
 import ./surveys { Survey }
@@ -45,7 +45,8 @@ pub fn Report.count(self, status: Status) -> Int { @findings.count(each => each.
 
 // With no earlier survey, every crack is new, and distances are the cable's.
 pub fn first(survey: Survey) -> Report {
-  claim every finding in result.findings { finding.status is :new }
+  claim every finding in result.findings { finding.status is :new and is_consistent(finding) }
+  claim has_each_sighting_once(result.findings, survey.observations)
 
   sightings = pairing.sightings_in(survey.observations, anchors.of([], [], []))
   Report {
@@ -75,10 +76,11 @@ pub fn compare(survey: Survey, earlier: Baseline) -> Report {
     }
   }
 
-  // Every old crack is accounted for.
-  claim every crack in earlier.cracks {
-    any finding in result.findings { is_about(finding, crack) }
-  }
+  // Every crack, old or new, is in just one finding, and a finding has at most one of each. So no
+  // crack is left out, made up or matched twice.
+  claim has_each_sighting_once(result.findings, survey.observations)
+  claim has_each_old_crack_once(result.findings, earlier)
+  claim every finding in result.findings { is_consistent(finding) }
 
   // A crack is called worse just when its grade has risen, and those come first.
   claim every finding in result.findings { (finding.status is :worse) == has_risen(finding) }
@@ -102,15 +104,8 @@ pub fn compare(survey: Survey, earlier: Baseline) -> Report {
     covered = spans.common(covered, other.covered(seen, earlier))
   }
 
-  findings = findings_for(earlier.cracks_from(entry), named.sightings).map(each => {
-    finding = from_upstream(each, earlier, entry)
-    is_gone = finding.status is :unseen
-      and spans.include(covered, finding.cm)
-      and not named.may_have_seen(finding.cm, finding.clock, earlier)
-      and not (rival is some(other) and other.may_have_seen(finding.cm, finding.clock, earlier))
-    if is_gone { Finding { ..finding, status: :gone } } else { finding }
-  })
-
+  possible: List<Route> = if rival is some(other) { [named, other] } else { [named] }
+  findings = with_gone(findings_on(named, earlier), covered, possible, earlier)
   Report {
     survey: survey.id,
     observations: seen.size,
@@ -120,6 +115,44 @@ pub fn compare(survey: Survey, earlier: Baseline) -> Report {
     covered,
     findings: by_priority(findings),
   }
+}
+
+// Changes an unseen crack to gone if it was covered, and nothing like it was seen on any route.
+fn with_gone(
+  findings: [Finding],
+  covered: [Span],
+  possible: [Route],
+  earlier: Baseline,
+) -> List<Finding> {
+  claim every key: SightingKey {
+    result.count(each => shows(each, key)) == findings.count(each => shows(each, key))
+  }
+
+  claim every crack: KnownCrack {
+    result.count(each => is_about(each, crack)) == findings.count(each => is_about(each, crack))
+  }
+
+  claim if findings.all(each => is_consistent(each)) { result.all(each => is_consistent(each)) }
+
+  findings.map(finding => {
+    is_gone = finding.status is :unseen
+      and spans.include(covered, finding.cm)
+      and not possible.any(route => route.may_have_seen(finding.cm, finding.clock, earlier))
+    if is_gone { Finding { ..finding, status: :gone } } else { finding }
+  })
+}
+
+fn findings_on(route: Route, earlier: Baseline) -> List<Finding> {
+  claim every finding in result { is_consistent(finding) and finding.status is not :gone }
+  claim every key: SightingKey {
+    result.count(each => shows(each, key))
+      == route.sightings.count(each => pairing.has_key(each, key))
+  }
+
+  claim has_each_old_crack_once(result, earlier)
+
+  findings_for(earlier.cracks_from(route.entry), route.sightings)
+    .map(each => from_upstream(each, earlier, route.entry))
 }
 
 fn warnings_about(survey: Survey) -> List<Warning> {
@@ -134,7 +167,11 @@ fn findings_for(known: [KnownCrack], sightings: [Sighting]) -> List<Finding> {
   claim every finding in result { finding.status is not :gone }
   claim result.size >= known.size
   claim every i, crack in known { is_about(result[i], crack) }
-  claim every finding in result { (finding.status is :worse) == has_risen(finding) }
+  claim every finding in result { is_consistent(finding) }
+  claim every i in known.size..result.size { result[i].id is none }
+  claim every key: SightingKey {
+    result.count(each => shows(each, key)) == sightings.count(each => pairing.has_key(each, key))
+  }
 
   partners = pairing.pair(known, sightings)
   of_known = List.filled_by(known.size, i => match partners[i] {
@@ -171,6 +208,14 @@ fn from_upstream(finding: Finding, earlier: Baseline, entry: Entry) -> Finding {
 // Within each status, the highest grades come first.
 fn by_priority(findings: [Finding]) -> List<Finding> {
   claim is_permutation(result, findings)
+  claim every key: SightingKey {
+    result.count(each => shows(each, key)) == findings.count(each => shows(each, key))
+  }
+
+  claim every crack: KnownCrack {
+    result.count(each => is_about(each, crack)) == findings.count(each => is_about(each, crack))
+  }
+
   claim every i in 1..result.size {
     if result[i].status is :worse { result[i - 1].status is :worse }
   }
@@ -190,4 +235,31 @@ spec fn has_risen(finding: Finding) -> Bool {
 
 spec fn is_about(finding: Finding, crack: KnownCrack) -> Bool {
   finding.id == crack.id and finding.cm == crack.cm and finding.previous_grade == crack.grade
+}
+
+spec fn shows(finding: Finding, key: SightingKey) -> Bool {
+  finding.seq == key.seq and finding.grade == key.grade
+}
+
+spec fn has_each_sighting_once(findings: [Finding], seen: [Observation]) -> Bool {
+  every key: SightingKey {
+    findings.count(each => shows(each, key)) == seen.count(each => pairing.is_crack_with(each, key))
+  }
+}
+
+spec fn has_each_old_crack_once(findings: [Finding], earlier: Baseline) -> Bool {
+  every crack: KnownCrack {
+    findings.count(each => is_about(each, crack))
+      == earlier.cracks.count(each => baseline.is_same(crack, each.id, each.cm, each.grade))
+  }
+}
+
+// A finding has the archive's details, the crawler's or both, as its status says.
+spec fn is_consistent(finding: Finding) -> Bool {
+  Finding { status, id, previous_grade, seq, grade, .. } = finding
+  (id is none) == (previous_grade is none)
+    and (seq is none) == (grade is none)
+    and (status is :new) == (id is none)
+    and (status is :unseen | :gone) == (seq is none)
+    and (status is :worse) == has_risen(finding)
 }

@@ -1,5 +1,4 @@
 import ./baseline { KnownSidePipe }
-import ./observations { Observation }
 import ./samples { crack, date, joint, manhole, side_pipe, survey_of }
 
 fn earlier() -> Baseline {
