@@ -14,12 +14,16 @@ import ./spans { Span }
 const max_missed_in_a_row = 1
 
 // From observation `first` to observation `last`, the crawler's view and its upload were unbroken.
-pub data View { first: Int, last: Int }
+data View { first: Int, last: Int }
 
 // In centimetres from the entry, including both ends.
-pub data Stretch { from: Int, to: Int, view: View }
+data Stretch { from: Int, to: Int, view: View }
 
 pub fn covered(seen: [Observation], tied: [Anchor], length: Int) -> List<Span> {
+  claim every cm: Int {
+    if spans.include(result, cm) { was_covered(cm, seen, tied, length) }
+  }
+
   spans.common(
     stretches(seen, tied, length).map(stretch => Span { from_cm: stretch.from, to_cm: stretch.to }),
     where_landmarks_were_noticed(tied),
@@ -36,8 +40,18 @@ pub fn count_passed(landmarks: [Landmark], seen: [Observation], length: Int) -> 
 }
 
 fn where_landmarks_were_noticed(tied: [Anchor]) -> List<Span> {
+  claim every cm: Int {
+    if spans.include(result, cm) { is_among_noticed_landmarks(cm, tied) }
+  }
+
   var found = List<Span>()
   for i in 1..tied.size {
+    invariant every span in found {
+      every cm: Int {
+        if span.from_cm <= cm <= span.to_cm { is_among_noticed_landmarks(cm, tied) }
+      }
+    }
+
     (before, after) = (tied[i - 1], tied[i])
     if after.landmark - before.landmark - 1 > max_missed_in_a_row { continue }
     if edit found.last() is some(last) and last.to_cm == before.cm {
@@ -51,7 +65,7 @@ fn where_landmarks_were_noticed(tied: [Anchor]) -> List<Span> {
 }
 
 fn stretches(seen: [Observation], tied: [Anchor], length: Int) -> List<Stretch> {
-  claim every stretch in result { was_covered(stretch, seen, tied, length) }
+  claim every stretch in result { was_in_view(stretch, seen, tied, length) }
 
   views(seen).filter_map(view => stretch_in(view, seen, tied, length))
 }
@@ -73,7 +87,7 @@ fn views(seen: [Observation]) -> List<View> {
 
 fn stretch_in(view: View, seen: [Observation], tied: [Anchor], length: Int) -> Stretch? {
   proved require is_unbroken(view, seen)
-  claim if result is some(stretch) { was_covered(stretch, seen, tied, length) }
+  claim if result is some(stretch) { was_in_view(stretch, seen, tied, length) }
 
   first_anchor = try tied.get(tied.partition_point(anchor => anchor.observation < view.first))
   last_anchor = try tied.get(tied.partition_point(anchor => anchor.observation <= view.last) - 1)
@@ -98,12 +112,20 @@ fn by_cable(view: View, seen: [Observation], length: Int) -> Span {
   Span { from_cm: latest_start, to_cm: earliest_end }
 }
 
-pub spec fn was_covered(
-  stretch: Stretch,
-  seen: [Observation],
-  tied: [Anchor],
-  length: Int,
-) -> Bool {
+pub spec fn was_covered(cm: Int, seen: [Observation], tied: [Anchor], length: Int) -> Bool {
+  is_among_noticed_landmarks(cm, tied) and any stretch: Stretch {
+    stretch.from <= cm <= stretch.to and was_in_view(stretch, seen, tied, length)
+  }
+}
+
+// It's between two matched landmarks that have no more than one other between them.
+spec fn is_among_noticed_landmarks(cm: Int, tied: [Anchor]) -> Bool {
+  any i in 1..tied.size {
+    tied[i - 1].cm <= cm <= tied[i].cm and tied[i].landmark <= tied[i - 1].landmark + 2
+  }
+}
+
+spec fn was_in_view(stretch: Stretch, seen: [Observation], tied: [Anchor], length: Int) -> Bool {
   Stretch { from, to, view } = stretch
   is_unbroken(view, seen)
     // The landmarks say so.

@@ -3,7 +3,6 @@ import json { Json }
 import time
 import ./anchors
 import ./baseline { Baseline, KnownCrack, turn_clock }
-import ./coverage { Stretch }
 import ./observations { Entry, Grade, Hour, Observation, RunId }
 import ./pairing { Sighting, SightingKey }
 import ./routes { Route }
@@ -61,20 +60,28 @@ pub fn first(survey: Survey) -> Report {
 }
 
 pub fn compare(survey: Survey, earlier: Baseline) -> Report {
-  // A crack is never called gone in a stretch that the crawler didn't cover.
+  // A crack is called gone only in a span that the report lists as covered.
   claim every finding in result.findings {
-    if finding.status is :gone {
-      any stretch: Stretch {
-        stretch.from <= from_entry(finding.cm, survey, earlier) <= stretch.to
-          and coverage.was_covered(
-            stretch,
-            survey.observations,
-            Route.from(survey.id.entry, survey.observations, earlier).tied,
-            earlier.length_cm,
-          )
-      }
+    if finding.status is :gone { spans.include(result.covered, finding.cm) }
+  }
+
+  // The crawler covered all of those spans, from each end that it may have gone in at.
+  claim every entry: Entry, cm: Int {
+    if may_have_entered(entry, result) and spans.include(result.covered, cm) {
+      Route.from(entry, survey.observations, earlier).did_cover(cm, survey.observations, earlier)
     }
   }
+
+  // Nothing is covered, and so nothing is gone, if the run can't be trusted.
+  claim if result.warnings.has(:disputed) or result.warnings.has(:poorly_aligned) {
+    result.covered.is_empty() and every finding in result.findings { finding.status is not :gone }
+  }
+
+  claim result.warnings.has(:disputed) == survey.has_rival_observations()
+  claim result.warnings.has(:poorly_aligned)
+    != Route.from(survey.id.entry, survey.observations, earlier)
+      .is_convincing(survey.observations, earlier)
+  claim result.survey == survey.id
 
   // Every crack, old or new, is in just one finding, and a finding has at most one of each. So no
   // crack is left out, made up or matched twice.
@@ -124,6 +131,10 @@ fn with_gone(
   possible: [Route],
   earlier: Baseline,
 ) -> List<Finding> {
+  proved require every finding in findings {
+    is_consistent(finding) and finding.status is not :gone
+  }
+
   claim every key: SightingKey {
     result.count(each => shows(each, key)) == findings.count(each => shows(each, key))
   }
@@ -132,7 +143,10 @@ fn with_gone(
     result.count(each => is_about(each, crack)) == findings.count(each => is_about(each, crack))
   }
 
-  claim if findings.all(each => is_consistent(each)) { result.all(each => is_consistent(each)) }
+  claim every finding in result { is_consistent(finding) }
+  claim every finding in result {
+    if finding.status is :gone { spans.include(covered, finding.cm) }
+  }
 
   findings.map(finding => {
     is_gone = finding.status is :unseen
@@ -225,8 +239,8 @@ fn by_priority(findings: [Finding]) -> List<Finding> {
     .sorted_by(each => each.status.priority)
 }
 
-spec fn from_entry(cm: Int, survey: Survey, earlier: Baseline) -> Int {
-  if survey.id.entry is :upstream { cm } else { earlier.length_cm - cm }
+spec fn may_have_entered(entry: Entry, report: Report) -> Bool {
+  entry == report.survey.entry or report.warnings.has(:end_unconfirmed)
 }
 
 spec fn has_risen(finding: Finding) -> Bool {

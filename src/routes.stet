@@ -30,6 +30,10 @@ pub fn Route.rival(self, seen: [Observation], earlier: Baseline) -> Route? {
 
 // The result is measured from the upstream manhole.
 pub fn Route.covered(self, seen: [Observation], earlier: Baseline) -> List<Span> {
+  claim every cm: Int {
+    if spans.include(result, cm) { @did_cover(cm, seen, earlier) }
+  }
+
   from_entry = coverage.covered(seen, @tied, earlier.length_cm)
   match @entry {
     :upstream => from_entry
@@ -41,4 +45,12 @@ pub fn Route.covered(self, seen: [Observation], earlier: Baseline) -> List<Span>
 pub fn Route.may_have_seen(self, cm: Int, clock: Hour?, earlier: Baseline) -> Bool {
   turned_clock = clock.map(hour => turn_clock(hour, @entry))
   pairing.has_lookalike(earlier.turn(cm, @entry), turned_clock, @sightings)
+}
+
+pub spec fn Route.did_cover(self, cm: Int, seen: [Observation], earlier: Baseline) -> Bool {
+  coverage.was_covered(from_entry(cm, @entry, earlier), seen, @tied, earlier.length_cm)
+}
+
+spec fn from_entry(cm: Int, entry: Entry, earlier: Baseline) -> Int {
+  if entry is :upstream { cm } else { earlier.length_cm - cm }
 }

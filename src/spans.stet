@@ -25,5 +25,11 @@ pub fn common(a: [Span], b: [Span]) -> List<Span> {
 
 // The same parts, measured from the other end of a tunnel.
 pub fn mirrored(spans: [Span], length: Int) -> List<Span> {
+  claim every cm: Int {
+    if include(result, cm) {
+      any span in spans { span.from_cm <= length - cm <= span.to_cm }
+    }
+  }
+
   spans.reversed().map(span => Span { from_cm: length - span.to_cm, to_cm: length - span.from_cm })
 }

@@ -28,6 +28,8 @@ pub fn Survey.add(edit self, arrived: [Observation]) {
 // Whether two different observations have the same number, as when a crawler restarts its count.
 // Both are kept, since either may be a real crack.
 pub fn Survey.is_disputed(self) -> Bool {
+  claim result == @has_rival_observations()
+
   for i in 1..@observations.size {
     if @observations[i - 1].seq == @observations[i].seq { return true }
   }
@@ -39,4 +41,10 @@ pub fn Survey.is_disputed(self) -> Bool {
 pub fn Survey.is_complete(self) -> Bool {
   last = @observations.last() else return false
   last.sight.ends_run() and @observations.chunks_by(each => each.seq).size == last.seq
+}
+
+pub spec fn Survey.has_rival_observations(self) -> Bool {
+  any i, first in @observations {
+    any j, second in @observations { i < j and first.seq == second.seq }
+  }
 }
