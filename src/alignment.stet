@@ -185,11 +185,15 @@ pub spec fn comes_before(a: Match, b: Match) -> Bool {
 pub spec fn is_like_for_like(pair: Match, landmarks: [Landmark], seen: [Observation]) -> Bool {
   pair.landmark < landmarks.size
     and pair.observation < seen.size
-    and match landmarks[pair.landmark].kind {
-      :joint => seen[pair.observation].sight is :joint
-      :side_pipe(_) => seen[pair.observation].sight is :side_pipe(_)
-      :manhole => seen[pair.observation].sight is :manhole
-    }
+    and is_same_kind(seen[pair.observation].sight, landmarks[pair.landmark].kind)
+}
+
+pub spec fn is_same_kind(sight: Sight, kind: LandmarkKind) -> Bool {
+  match kind {
+    :joint => sight is :joint
+    :side_pipe(_) => sight is :side_pipe(_)
+    :manhole => sight is :manhole
+  }
 }
 
 spec fn is_sound(link: Link, links: [Link], landmarks: [Landmark], seen: [Observation]) -> Bool {

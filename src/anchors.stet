@@ -11,8 +11,14 @@ pub const entry = -1
 pub data Anchor { observation: Int, landmark: Int, reading: Int, cm: Int }
 
 pub fn of(matches: [Match], landmarks: [Landmark], seen: [Observation]) -> List<Anchor> {
+  claim result.size == matches.size + 1 and is_at_entry(result[0])
+  claim every i, pair in matches { is_for(result[i + 1], pair, landmarks, seen) }
+
   var anchors: List<Anchor> = [Anchor { observation: entry, landmark: entry, reading: 0, cm: 0 }]
-  for pair in matches {
+  for at, pair in matches {
+    invariant anchors.size == at + 1 and is_at_entry(anchors[0])
+    invariant every i in 0..at { is_for(anchors[i + 1], matches[i], landmarks, seen) }
+
     Match { landmark, observation } = pair
     anchors.push(Anchor {
       observation,
@@ -83,4 +89,36 @@ pub fn place(anchors: [Anchor], observation: Size, reading: Int) -> Place {
     low: min(forward, backward),
     high: max(forward, backward),
   }
+}
+
+// The anchors start at the entry, and go on in the order of both the run and the tunnel. Each of
+// the others ties an observation to a known landmark of its own kind.
+pub spec fn are_sound(anchors: [Anchor], landmarks: [Landmark], seen: [Observation]) -> Bool {
+  anchors.size > 0 and is_at_entry(anchors[0]) and every i in 1..anchors.size {
+    anchors[i - 1].observation < anchors[i].observation
+      and anchors[i - 1].landmark < anchors[i].landmark
+      and anchors[i - 1].cm <= anchors[i].cm
+      and is_genuine(anchors[i], landmarks, seen)
+  }
+}
+
+spec fn is_at_entry(anchor: Anchor) -> Bool {
+  anchor.observation == -1 and anchor.landmark == -1 and anchor.reading == 0 and anchor.cm == 0
+}
+
+spec fn is_genuine(anchor: Anchor, landmarks: [Landmark], seen: [Observation]) -> Bool {
+  0 <= anchor.landmark < landmarks.size
+    and 0 <= anchor.observation < seen.size
+    and anchor.cm == landmarks[anchor.landmark].cm
+    and anchor.reading == seen[anchor.observation].cm
+    and alignment.is_same_kind(seen[anchor.observation].sight, landmarks[anchor.landmark].kind)
+}
+
+spec fn is_for(anchor: Anchor, pair: Match, landmarks: [Landmark], seen: [Observation]) -> Bool {
+  anchor.landmark == pair.landmark
+    and anchor.observation == pair.observation
+    and pair.landmark < landmarks.size
+    and pair.observation < seen.size
+    and anchor.cm == landmarks[pair.landmark].cm
+    and anchor.reading == seen[pair.observation].cm
 }

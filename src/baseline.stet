@@ -41,6 +41,12 @@ pub fn turn_clock(clock: Hour, entry: Entry) -> Hour {
 
 // The landmarks in the order that a crawler would pass them, ending with the far manhole.
 pub fn Baseline.landmarks_from(self, entry: Entry) -> List<Landmark> {
+  claim every i in 1..result.size { result[i - 1].cm <= result[i].cm }
+
+  // They're all there, and nothing else is.
+  claim result.size == @joints.size + @side_pipes.size + 1
+  claim every landmark in result { @has_landmark(landmark, entry) }
+
   var landmarks = @joints.map(cm => Landmark { cm: @turn(cm, entry), kind: :joint })
   for pipe in @side_pipes {
     kind = LandmarkKind.side_pipe(turn_clock(pipe.clock, entry))
@@ -69,4 +75,13 @@ pub fn Baseline.cracks_from(self, entry: Entry) -> List<KnownCrack> {
 
 pub spec fn is_same(crack: KnownCrack, id: Text, cm: Int, grade: Grade) -> Bool {
   crack.id == id and crack.cm == cm and crack.grade == grade
+}
+
+spec fn Baseline.has_landmark(self, landmark: Landmark, entry: Entry) -> Bool {
+  cm = if entry is :upstream { landmark.cm } else { @length_cm - landmark.cm }
+  match landmark.kind {
+    :joint => any joint in @joints { joint == cm }
+    :side_pipe(_) => any pipe in @side_pipes { pipe.cm == cm }
+    :manhole => landmark.cm == @length_cm
+  }
 }

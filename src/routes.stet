@@ -12,6 +12,9 @@ import ./spans { Span }
 pub data Route { entry: Entry, tied: List<Anchor>, sightings: List<Sighting> }
 
 pub fn Route.from(entry: Entry, seen: [Observation], earlier: Baseline) -> Route {
+  claim result.entry == entry
+  claim anchors.are_sound(result.tied, earlier.landmarks_from(entry), seen)
+
   landmarks = earlier.landmarks_from(entry)
   tied = anchors.of(alignment.align(landmarks, seen), landmarks, seen)
   Route { entry, tied, sightings: pairing.sightings_in(seen, tied) }
