@@ -46,6 +46,7 @@ pub fn Baseline.landmarks_from(self, entry: Entry) -> List<Landmark> {
   // They're all there, and nothing else is.
   claim result.size == @joints.size + @side_pipes.size + 1
   claim every landmark in result { @has_landmark(landmark, entry) }
+  claim every i, landmark in result { (landmark.kind is :manhole) == (i == result.size - 1) }
 
   var landmarks = @joints.map(cm => Landmark { cm: @turn(cm, entry), kind: :joint })
   for pipe in @side_pipes {
@@ -53,15 +54,13 @@ pub fn Baseline.landmarks_from(self, entry: Entry) -> List<Landmark> {
     landmarks.push(Landmark { cm: @turn(pipe.cm, entry), kind })
   }
 
-  landmarks.push(Landmark { cm: @length_cm, kind: :manhole })
-  landmarks.sorted_by(landmark => landmark.cm)
+  landmarks.sorted_by(landmark => landmark.cm) + [Landmark { cm: @length_cm, kind: :manhole }]
 }
 
 // The cracks as a crawler would see them, in the order that it would pass them.
 pub fn Baseline.cracks_from(self, entry: Entry) -> List<KnownCrack> {
   claim every crack: KnownCrack {
-    result.count(each => is_same(crack, each.id, @turn(each.cm, entry), each.grade))
-      == @cracks.count(each => is_same(crack, each.id, each.cm, each.grade))
+    result.count(each => @is_turned(crack, each, entry)) == @cracks.count(each => each == crack)
   }
 
   @cracks
@@ -73,8 +72,11 @@ pub fn Baseline.cracks_from(self, entry: Entry) -> List<KnownCrack> {
     .sorted_by(crack => crack.cm)
 }
 
-pub spec fn is_same(crack: KnownCrack, id: Text, cm: Int, grade: Grade) -> Bool {
-  crack.id == id and crack.cm == cm and crack.grade == grade
+pub spec fn Baseline.is_turned(self, crack: KnownCrack, turned: KnownCrack, entry: Entry) -> Bool {
+  crack.id == turned.id
+    and crack.grade == turned.grade
+    and crack.cm == @turn(turned.cm, entry)
+    and crack.clock == turned.clock.map(clock => turn_clock(clock, entry))
 }
 
 spec fn Baseline.has_landmark(self, landmark: Landmark, entry: Entry) -> Bool {

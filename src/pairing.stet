@@ -18,8 +18,16 @@ pub fn sightings_in(seen: [Observation], tied: [Anchor]) -> List<Sighting> {
     result.count(each => has_key(each, key)) == seen.count(each => is_crack_with(each, key))
   }
 
+  claim every observation in seen {
+    if observation.sight is :crack(crack) { has_sighting(result, observation.cm, crack) }
+  }
+
   var sightings = List<Sighting>()
   for at, observation in seen {
+    invariant every each in seen[..at] {
+      if each.sight is :crack(crack) { has_sighting(sightings, each.cm, crack) }
+    }
+
     invariant every key: SightingKey {
       sightings.count(each => has_key(each, key))
         == seen[..at].count(each => is_crack_with(each, key))
@@ -173,6 +181,10 @@ pub data SightingKey { seq: Int, grade: Grade }
 
 pub spec fn is_crack_with(observation: Observation, key: SightingKey) -> Bool {
   observation.seq == key.seq and observation.sight is :crack(crack) and crack.grade == key.grade
+}
+
+pub spec fn has_sighting(sightings: [Sighting], reading: Int, crack: Crack) -> Bool {
+  any sighting in sightings { sighting.reading == reading and sighting.crack == crack }
 }
 
 pub spec fn has_key(sighting: Sighting, key: SightingKey) -> Bool {

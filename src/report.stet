@@ -72,6 +72,15 @@ pub fn compare(survey: Survey, earlier: Baseline) -> Report {
     }
   }
 
+  // A crack that the crawler saw is never called gone, however the landmarks were matched.
+  claim every entry: Entry {
+    every finding in result.findings {
+      if finding.status is :gone and may_have_entered(entry, result) {
+        routes.saw_nothing_like(finding.cm, finding.clock, entry, survey.observations, earlier)
+      }
+    }
+  }
+
   // Nothing is covered, and so nothing is gone, if the run can't be trusted.
   claim if result.warnings.has(:disputed) or result.warnings.has(:poorly_aligned) {
     result.covered.is_empty() and every finding in result.findings { finding.status is not :gone }
@@ -79,8 +88,10 @@ pub fn compare(survey: Survey, earlier: Baseline) -> Report {
 
   claim result.warnings.has(:disputed) == survey.has_rival_observations()
   claim result.warnings.has(:poorly_aligned)
-    != Route.from(survey.id.entry, survey.observations, earlier)
-      .is_convincing(survey.observations, earlier)
+    != named_route(survey, earlier).is_convincing(survey.observations, earlier)
+  claim result.covered.is_empty()
+    or result.warnings.has(:end_unconfirmed)
+      == (named_route(survey, earlier).rival(survey.observations, earlier) is not none)
   claim result.survey == survey.id
 
   // Every crack, old or new, is in just one finding, and a finding has at most one of each. So no
@@ -95,9 +106,8 @@ pub fn compare(survey: Survey, earlier: Baseline) -> Report {
     if has_risen(result.findings[i]) { has_risen(result.findings[i - 1]) }
   }
 
-  entry = survey.id.entry
   seen = survey.observations
-  named = Route.from(entry, seen, earlier)
+  named = named_route(survey, earlier)
 
   var warnings = warnings_about(survey)
   if not named.is_convincing(seen, earlier) { warnings.push(:poorly_aligned) }
@@ -124,6 +134,10 @@ pub fn compare(survey: Survey, earlier: Baseline) -> Report {
   }
 }
 
+fn named_route(survey: Survey, earlier: Baseline) -> Route {
+  Route.from(survey.id.entry, survey.observations, earlier)
+}
+
 // Changes an unseen crack to gone if it was covered, and nothing like it was seen on any route.
 fn with_gone(
   findings: [Finding],
@@ -145,7 +159,10 @@ fn with_gone(
 
   claim every finding in result { is_consistent(finding) }
   claim every finding in result {
-    if finding.status is :gone { spans.include(covered, finding.cm) }
+    if finding.status is :gone {
+      spans.include(covered, finding.cm)
+        and every route in possible { not route.may_have_seen(finding.cm, finding.clock, earlier) }
+    }
   }
 
   findings.map(finding => {
@@ -165,8 +182,23 @@ fn findings_on(route: Route, earlier: Baseline) -> List<Finding> {
 
   claim has_each_old_crack_once(result, earlier)
 
-  findings_for(earlier.cracks_from(route.entry), route.sightings)
-    .map(each => from_upstream(each, earlier, route.entry))
+  known = earlier.cracks_from(route.entry)
+  findings =
+    findings_for(known, route.sightings).map(each => from_upstream(each, earlier, route.entry))
+  prove every crack: KnownCrack {
+    findings.count(each => is_about(each, crack))
+      == known.count(each => earlier.is_turned(crack, each, route.entry))
+  } by {
+    prove every i, each in known {
+      is_about(findings[i], crack) == earlier.is_turned(crack, each, route.entry)
+    }
+
+    prove findings[..known.size].count(each => is_about(each, crack))
+      == known.count(each => earlier.is_turned(crack, each, route.entry))
+    prove findings[known.size..].count(each => is_about(each, crack)) == 0
+  }
+
+  findings
 }
 
 fn warnings_about(survey: Survey) -> List<Warning> {
@@ -248,7 +280,10 @@ spec fn has_risen(finding: Finding) -> Bool {
 }
 
 spec fn is_about(finding: Finding, crack: KnownCrack) -> Bool {
-  finding.id == crack.id and finding.cm == crack.cm and finding.previous_grade == crack.grade
+  finding.id == crack.id
+    and finding.cm == crack.cm
+    and finding.previous_grade == crack.grade
+    and finding.clock == crack.clock
 }
 
 spec fn shows(finding: Finding, key: SightingKey) -> Bool {
@@ -263,8 +298,7 @@ spec fn has_each_sighting_once(findings: [Finding], seen: [Observation]) -> Bool
 
 spec fn has_each_old_crack_once(findings: [Finding], earlier: Baseline) -> Bool {
   every crack: KnownCrack {
-    findings.count(each => is_about(each, crack))
-      == earlier.cracks.count(each => baseline.is_same(crack, each.id, each.cm, each.grade))
+    findings.count(each => is_about(each, crack)) == earlier.cracks.count(each => each == crack)
   }
 }
 

@@ -14,6 +14,9 @@ pub data Route { entry: Entry, tied: List<Anchor>, sightings: List<Sighting> }
 pub fn Route.from(entry: Entry, seen: [Observation], earlier: Baseline) -> Route {
   claim result.entry == entry
   claim anchors.are_sound(result.tied, earlier.landmarks_from(entry), seen)
+  claim every cm: Int, clock: Hour? {
+    result.may_have_seen(cm, clock, earlier) or saw_nothing_like(cm, clock, entry, seen, earlier)
+  }
 
   landmarks = earlier.landmarks_from(entry)
   tied = anchors.of(alignment.align(landmarks, seen), landmarks, seen)
@@ -50,8 +53,58 @@ pub fn Route.may_have_seen(self, cm: Int, clock: Hour?, earlier: Baseline) -> Bo
   pairing.has_lookalike(earlier.turn(cm, @entry), turned_clock, @sightings)
 }
 
+// A run that reports no joints or side pipes covers nothing, if the tunnel has two or more.
+pub proof fn a_blind_run_covers_nothing(
+  entry: Entry,
+  seen: [Observation],
+  earlier: Baseline,
+  cm: Int,
+) {
+  require earlier.joints.size + earlier.side_pipes.size >= 2
+  require every each in seen { each.sight is not :joint | :side_pipe(_) }
+
+  claim if Route.from(entry, seen, earlier) returns route { not route.did_cover(cm, seen, earlier) }
+}
+
+// If a tunnel looks the same from both ends, the crew's word for the end is never taken.
+pub proof fn a_symmetric_tunnel_rules_out_no_end(
+  entry: Entry,
+  seen: [Observation],
+  earlier: Baseline,
+) {
+  require earlier.landmarks_from(:upstream) == earlier.landmarks_from(:downstream)
+
+  claim if Route.from(entry, seen, earlier) returns route {
+    if route.rival(seen, earlier) returns rival { rival is not none }
+  }
+}
+
 pub spec fn Route.did_cover(self, cm: Int, seen: [Observation], earlier: Baseline) -> Bool {
   coverage.was_covered(from_entry(cm, @entry, earlier), seen, @tied, earlier.length_cm)
+}
+
+// No observation could be of a crack at this place, which is given as the archive gives it. The
+// cable may be out by 3 m plus 2%, and a clock position by an hour.
+pub spec fn saw_nothing_like(
+  cm: Int,
+  clock: Hour?,
+  entry: Entry,
+  seen: [Observation],
+  earlier: Baseline,
+) -> Bool {
+  every each in seen {
+    not (each.sight is :crack(crack)
+      and 50 * ((from_entry(cm, entry, earlier) - each.cm).abs() - 300) <= each.cm.abs()
+      and if clock is some(known) and crack.clock is some(hour) {
+        is_within_an_hour(hour, known, entry)
+      })
+  }
+}
+
+// From the downstream end, left and right are swapped.
+spec fn is_within_an_hour(seen: Int, known: Int, entry: Entry) -> Bool {
+  apart = if entry is :upstream { seen - known } else { seen + known }
+  apart.floor_mod(12) is 0 | 1 | 11
 }
 
 spec fn from_entry(cm: Int, entry: Entry, earlier: Baseline) -> Int {
