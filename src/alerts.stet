@@ -28,7 +28,7 @@ fn consider(id: RunId, observation: Observation, out: Outbox) {
   // Every crack of grade 4 or 5 gets an alert, unless it has one already, and nothing else does.
   claim if succeeds {
     (observation.sight is :crack(crack) and crack.grade >= 4)
-      == (Outbox.has returned true or Outbox.save returned _)
+      == (Outbox.has(shelf: :alerts) returned true or Outbox.save(shelf: :alerts) returned _)
   }
 
   :crack(crack) = observation.sight else return

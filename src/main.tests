@@ -220,6 +220,21 @@ test "a complete run is reported without delay" {
   })
 }
 
+test "a report's file has all that an engineer needs" {
+  with_machine(() => {
+    write_file("in/a.jsonl", whole_run("a").join(""))
+    expect run_command("{worker()} --once").exit_code == 0
+    expect json.equals(
+      read_file("out/reports/{label("a")}.json") else "",
+      `{"survey":{"tunnel":"fleet","date":"2027-01-07","run":"a","entry":"upstream"},`
+        + `"observations":5,"compared_with":"2025-06-01","measured_from":"upstream",`
+        + `"warnings":[],"covered":[{"from_cm":0,"to_cm":2000}],"findings":[`
+        + `{"status":"worse","cm":200,"id":"c1","previous_grade":1,"seq":1,"grade":4},`
+        + `{"status":"gone","cm":1700,"id":"c2","previous_grade":2}]}`,
+    )
+  })
+}
+
 test "a run that goes quiet is reported as it stands, and again when the rest arrives" {
   with_machine(() => {
     _ = start_command("{worker()} --patience 1m")

@@ -152,3 +152,38 @@ test "whatever a crawler sends, each crack is in the report once" (
   expect findings.filter_map(each => each.seq).sorted()
     == survey.observations.filter(each => each.sight is :crack(_)).map(each => Int(each.seq))
 }
+
+// Everything is at one of a few places, so there are many ties, and cracks share their ids.
+type Spot = Int where 0 <= it <= 6
+
+test "a crowded tunnel always gets its report, in order of status and then of grade" (
+  known: List<(Spot, Grade)>,
+  joints: List<Spot>,
+  sights: List<(Spot, observations.Sight)>,
+  entry: Entry,
+) {
+  tunnel = Baseline {
+    ..plain_tunnel(),
+    length_cm: 1200,
+    joints: joints.map(spot => baseline.Distance(200 * spot)),
+    cracks: known.map(((spot, grade)) => KnownCrack { id: "c", cm: 200 * spot, grade }),
+  }
+
+  seen = List.filled_by(sights.size, i => Observation {
+    seq: i + 1,
+    cm: 200 * sights[i].0,
+    sight: sights[i].1,
+  })
+
+  findings = compare(survey_of(seen, entry), tunnel).findings
+  order = [Status.worse, :new, :unseen, :gone, :no_worse]
+  expect findings
+    .map(
+      each => (
+        order.find(each.status) else 9,
+        -(each.grade else each.previous_grade else 9),
+        each.cm,
+      )
+    )
+    .is_sorted()
+}
