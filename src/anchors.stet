@@ -15,10 +15,7 @@ pub fn of(matches: [Match], landmarks: [Landmark], seen: [Observation]) -> List<
   claim every i, pair in matches { is_for(result[i + 1], pair, landmarks, seen) }
 
   var anchors: List<Anchor> = [Anchor { observation: entry, landmark: entry, reading: 0, cm: 0 }]
-  for at, pair in matches {
-    invariant anchors.size == at + 1 and is_at_entry(anchors[0])
-    invariant every i in 0..at { is_for(anchors[i + 1], matches[i], landmarks, seen) }
-
+  for pair in matches {
     Match { landmark, observation } = pair
     anchors.push(Anchor {
       observation,

@@ -46,12 +46,6 @@ fn where_landmarks_were_noticed(tied: [Anchor]) -> List<Span> {
 
   var found = List<Span>()
   for i in 1..tied.size {
-    invariant every span in found {
-      every cm: Int {
-        if span.from_cm <= cm <= span.to_cm { is_among_noticed_landmarks(cm, tied) }
-      }
-    }
-
     (before, after) = (tied[i - 1], tied[i])
     if after.landmark - before.landmark - 1 > max_missed_in_a_row { continue }
     if edit found.last() is some(last) and last.to_cm == before.cm {

@@ -24,10 +24,6 @@ pub fn sightings_in(seen: [Observation], tied: [Anchor]) -> List<Sighting> {
 
   var sightings = List<Sighting>()
   for at, observation in seen {
-    invariant every each in seen[..at] {
-      if each.sight is :crack(crack) { has_sighting(sightings, each.cm, crack) }
-    }
-
     invariant every key: SightingKey {
       sightings.count(each => has_key(each, key))
         == seen[..at].count(each => is_crack_with(each, key))
@@ -98,7 +94,6 @@ pub fn unmatched(sightings: [Sighting], partners: [Size?]) -> List<Sighting> {
 
   var left: List<Sighting?> = sightings.map(sighting => some(sighting))
   for i, partner in partners {
-    invariant left.size == sightings.size
     invariant every j in i..partners.size {
       if partners[j] is some(at) { left[at] == sightings[at] }
     }
@@ -112,7 +107,6 @@ pub fn unmatched(sightings: [Sighting], partners: [Size?]) -> List<Sighting> {
     if partner is some(at) { left[at] = none }
   }
 
-  prove partners[..partners.size] == partners
   rest = left.filter_map(sighting => sighting)
   prove every key: SightingKey {
     rest.count(each => has_key(each, key))

@@ -189,13 +189,8 @@ fn findings_on(route: Route, earlier: Baseline) -> List<Finding> {
     findings.count(each => is_about(each, crack))
       == known.count(each => earlier.is_turned(crack, each, route.entry))
   } by {
-    prove every i, each in known {
-      is_about(findings[i], crack) == earlier.is_turned(crack, each, route.entry)
-    }
-
     prove findings[..known.size].count(each => is_about(each, crack))
       == known.count(each => earlier.is_turned(crack, each, route.entry))
-    prove findings[known.size..].count(each => is_about(each, crack)) == 0
   }
 
   findings
