@@ -86,6 +86,7 @@ pub fn compare(survey: Survey, earlier: Baseline) -> Report {
     result.covered.is_empty() and every finding in result.findings { finding.status is not :gone }
   }
 
+  // The warnings that those claims depend on are given just when they should be.
   claim result.warnings.has(:disputed) == survey.has_rival_observations()
   claim result.warnings.has(:poorly_aligned)
     != named_route(survey, earlier).is_convincing(survey.observations, earlier)

@@ -4,6 +4,9 @@
 pub data Span { from_cm: Int, to_cm: Int }
 
 pub fn include(spans: [Span], cm: Int) -> Bool {
+  // The claims about what's covered use this too, so it has to be right on its own account.
+  claim result == any span in spans { span.from_cm <= cm and cm <= span.to_cm }
+
   spans.any(span => span.from_cm <= cm <= span.to_cm)
 }
 
