@@ -46,6 +46,7 @@ pub fn Report.count(self, status: Status) -> Int { @findings.count(each => each.
 pub fn first(survey: Survey) -> Report {
   claim every finding in result.findings { finding.status is :new and is_consistent(finding) }
   claim has_each_sighting_once(result.findings, survey.observations)
+  claim result.covered.is_empty()
 
   sightings = pairing.sightings_in(survey.observations, anchors.of([], [], []))
   Report {
@@ -124,6 +125,17 @@ pub fn compare(survey: Survey, earlier: Baseline) -> Report {
 
   possible: List<Route> = if rival is some(other) { [named, other] } else { [named] }
   findings = with_gone(findings_on(named, earlier), covered, possible, earlier)
+
+  // Only a long search finds the proof without this step.
+  prove every finding in findings {
+    if finding.status is :gone {
+      routes.saw_nothing_like(finding.cm, finding.clock, survey.id.entry, seen, earlier)
+        and if rival is some(other) {
+          routes.saw_nothing_like(finding.cm, finding.clock, other.entry, seen, earlier)
+        }
+    }
+  }
+
   Report {
     survey: survey.id,
     observations: seen.size,
