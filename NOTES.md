@@ -5,6 +5,7 @@
 - **What is severe?** Cracks are graded from 1 to 5, and 4 and 5 are taken as severe. Cracks are the only defects, since the spec names no others.
 - **What does "worsening defects first" mean?** It's taken as the order within a report. A crack that's worse but not severe gets no alert of its own.
 - **How wrong can a cable be?** It's taken to be within 3 m plus 2% of its reading. Someone who knows the crawlers should confirm that.
+- **Can crews be trusted to name the end?** It's taken that they can't. A tunnel with even joints and no side pipes looks the same from both, so all its reports warn of `end_unconfirmed`, and call fewer cracks gone.
 - **Who files a new survey in the archive?** Not this worker, which only reads from it.
 
 ## Rules that must always hold
