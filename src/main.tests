@@ -377,6 +377,27 @@ test "whatever fails, a survey keeps what came from uploads that have since been
   })
 }
 
+// README.md tells crews that they may do this.
+fn delete_upload_if_reported(run: Str) {
+  if verdict(run) != "no report" { remove_file("in/{run}.jsonl") }
+}
+
+test "an alert that's late isn't lost when its upload is deleted after the report" {
+  with_machine(() => {
+    _ = start_command(worker())
+    wait(1s)
+    main_host().edit_disk(disk => disk.denied.push("out/alerts"))
+    write_file("in/a.jsonl", whole_run("a").join(""))
+    wait(1m)
+    expect names_in("alerts").is_empty()
+
+    delete_upload_if_reported("a")
+    main_host().edit_disk(disk => disk.denied.clear())
+    wait(1m)
+    expect names_in("alerts").size == 1 and verdict("a") == "c1 worse, c2 gone"
+  })
+}
+
 test "a worker that keeps running recovers from failures by itself" {
   with_machine(() => {
     command = "{worker()} --archive-timeout 2s"
