@@ -24,7 +24,7 @@ fn scan(upload: Upload, out: Outbox) -> Bool {
   true
 }
 
-fn consider(id: RunId, observation: Observation, out: Outbox) {
+pub fn consider(id: RunId, observation: Observation, out: Outbox) {
   // Every crack of grade 4 or 5 gets an alert, unless it has one already, and nothing else does.
   claim if succeeds {
     (observation.sight is :crack(crack) and crack.grade >= 4)

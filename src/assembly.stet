@@ -1,6 +1,7 @@
 // Adds what's in each upload to the saved survey of its run.
 import cores
 import json
+import ./alerts
 import ./backlog { Backlog }
 import ./inbox { Mode, Skipped, Upload }
 import ./observations { Observation, RunId }
@@ -36,6 +37,14 @@ fn take_in(upload: Upload, out: Outbox) -> Bool {
 }
 
 fn extend_survey(id: RunId, arrived: [Observation], out: Outbox) {
+  // An upload may be deleted once it's been reported on, so nothing gets into a survey while it's
+  // still owed an alert.
+  claim before Outbox.save(_, shelf, _, _) {
+    if shelf is :surveys {
+      every each in arrived { alerts.consider(id: id, observation: each) returned _ }
+    }
+  }
+
   saved = out.load<Survey>(:surveys, id.label()) else Survey.new(id)
   survey = cores.compute(() => merged(saved, arrived)) else fail NoAnswer {}
   if survey.observations.size > saved.observations.size {

@@ -398,6 +398,14 @@ test "an alert that's late isn't lost when its upload is deleted after the repor
   })
 }
 
+test "whatever fails, a severe crack that has reached a survey has had its alert" {
+  with_machine(() => {
+    write_file("in/a.jsonl", whole_run("a").join(""))
+    _ = simulate(() => run_command("{worker()} --once --archive-timeout 10s"))
+    expect saved("a").is_empty() or names_in("alerts").size == 1
+  })
+}
+
 test "a worker that keeps running recovers from failures by itself" {
   with_machine(() => {
     command = "{worker()} --archive-timeout 2s"
