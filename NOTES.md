@@ -22,6 +22,7 @@
 - A line that can't be read is skipped, even if it was meant as a severe crack. That's logged once its file has been still for 5 s, and doesn't change the exit code.
 - Any whole observations inside such a line are still taken, as when a line breaks off and is sent again onto the same file. The line is logged all the same. One that's followed by a comma or a closing bracket is part of something else and isn't taken, and nor is one whose own objects are over 16 deep.
 - An observation has to arrive in one piece at least once. Halves that are in different files aren't joined.
+- A run's new observations are saved, and so reported, only once their alerts are. Until then they wait in the inbox.
 - An alert that's deleted is raised again if its upload is read again, as it is at each start.
 - Both versions of a disputed observation are kept, reported and, if severe, alerted.
 - Two cracks match if they're within 30 cm once aligned, and within an hour on the clock face. Where the cable slipped or there's no landmark ahead, the distance allowed is wider. The most alike are matched first, and a sighting is only compared with the 64 nearest old cracks on each side.

@@ -68,6 +68,7 @@ These are about the report that's worked out from a survey and an earlier one, b
 And of the rest of the worker:
 - Merging observations into a survey loses none, makes up none and keeps none twice.
 - The job that raises alerts never uses the network. When it has dealt with an observation, a crack of grade 4 or 5 has had an alert saved or found, and nothing else has.
+- Observations are added to a saved survey only after each has been dealt with in that way. So an upload that's been reported on is owed no alert.
 - An answer from the archive is used only if it's of the right tunnel and an earlier day. That's checked on every call.
 
 ## What's only tested

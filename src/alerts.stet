@@ -1,5 +1,5 @@
-// Sends out severe findings. This reads the uploads for itself, and shares nothing with the rest of
-// the worker, so that it can't be held up by the archive, an unfinished run or a damaged survey.
+// Sends out severe findings. This reads the uploads for itself, so that it can't be held up by the
+// archive, an unfinished run or a damaged survey.
 import json { Json }
 import ./inbox { Mode, Upload }
 import ./observations { Crack, Grade, Hour, Observation, RunId }
@@ -24,11 +24,12 @@ fn scan(upload: Upload, out: Outbox) -> Bool {
   true
 }
 
+// Assembly calls this too, and whichever job gets there first raises the alert.
 pub fn consider(id: RunId, observation: Observation, out: Outbox) {
   // Every crack of grade 4 or 5 gets an alert, unless it has one already, and nothing else does.
   claim if succeeds {
     (observation.sight is :crack(crack) and crack.grade >= 4)
-      == (Outbox.has(shelf: :alerts) returned true or Outbox.save(shelf: :alerts) returned _)
+      == Outbox.save_once(shelf: :alerts) returned _
   }
 
   :crack(crack) = observation.sight else return
@@ -36,8 +37,7 @@ pub fn consider(id: RunId, observation: Observation, out: Outbox) {
 
   Observation { seq, cm, .. } = observation
   alert = Alert { survey: id, seq, cable_cm: cm, grade: crack.grade, clock: crack.clock }
-  if out.has(:alerts, alert.label()) { return }
-  out.save(:alerts, alert.label(), json.encode(alert))
+  if not out.save_once(:alerts, alert.label(), json.encode(alert)) { return }
   Log.line("SEVERE {id.label()}: a grade {crack.grade} crack at {cm} cm on the cable")
 }
 

@@ -48,6 +48,8 @@ fn extend_survey(id: RunId, arrived: [Observation], out: Outbox) {
   saved = out.load<Survey>(:surveys, id.label()) else Survey.new(id)
   survey = cores.compute(() => merged(saved, arrived)) else fail NoAnswer {}
   if survey.observations.size > saved.observations.size {
+    for observation in arrived { alerts.consider(id, observation, out) }
+    out.sync(:alerts)  // The other job's alerts may not be on the disk yet.
     text = cores.compute(() => json.encode(survey)) else fail NoAnswer {}
     out.save(:surveys, id.label(), text)
   }

@@ -19,14 +19,17 @@ pub fn Outbox.open(self) -> io.Lock {
   // take them as done.
   io.sync_parent(@top)
   io.sync(@top)
-  for shelf in Shelf.all { io.sync(@folder(shelf)) }
+  for shelf in Shelf.all { @sync(shelf) }
   lock
+}
+
+// Makes sure that the files on a shelf would outlast a power cut.
+pub fn Outbox.sync(self, shelf: Shelf) {
+  io.sync(@folder(shelf)) catch io.Error { reason: :missing, .. } {}  // It's been cleared away.
 }
 
 fn Outbox.folder(self, shelf: Shelf) -> Path { "{@top}/{shelf.name}" }
 fn Outbox.file(self, shelf: Shelf, label: Str) -> Path { "{@folder(shelf)}/{label}.json" }
-
-pub fn Outbox.has(self, shelf: Shelf, label: Str) -> Bool { io.exists(@file(shelf, label)) }
 
 pub fn Outbox.labels(self, shelf: Shelf) -> List<Text> {
   io.list_names(@folder(shelf))
@@ -40,6 +43,15 @@ pub fn Outbox.saved_at(self, shelf: Shelf, label: Str) -> Moment {
 pub fn Outbox.save(self, shelf: Shelf, label: Str, text: Str) {
   io.make_folders(@folder(shelf))  // Someone may have cleared the whole folder away.
   io.save(@file(shelf, label), "{text}\n")
+}
+
+// Returns false if the file is there already. Of several calls at once, only one returns true.
+pub fn Outbox.save_once(self, shelf: Shelf, label: Str, text: Str) -> Bool {
+  file = @file(shelf, label)
+  if io.exists(file) { return false }  // This is the usual case, and needs no write.
+  io.make_folders(@folder(shelf))
+  io.save_new(file, "{text}\n") catch io.Error { reason: :exists, .. } { return false }
+  true
 }
 
 // Returns none if there's no such file, and fails if it's damaged. A file can be large, so it's
