@@ -124,6 +124,18 @@ test "nor where it stopped seeing them for a while" {
   expect summary(report) == "unseen steady 500, unseen mended 1500, gone growing 3300"
 }
 
+// The downhill run, with `sight` reported at `cm` between its first two joints.
+fn downhill_with(sight: observations.Sight, cm: observations.Reading) -> List<Observation> {
+  var seen = downhill()
+  seen.insert(2, Observation { seq: 3, cm, sight })
+  List.filled_by(seen.size, i => Observation { ..seen[i], seq: i + 1 })
+}
+
+test "nor just before its view came back, or just after the crew gave up" {
+  seen = each(downhill_with(:view_back, 1900), downhill_with(:abandoned, 1100))
+  expect summary(compare(survey_of(seen), earlier())).contains("unseen mended")
+}
+
 test "nothing is gone if an observation is disputed" {
   report = compare(survey_of(downhill() + [joint(2, 1001)]), earlier())
   expect report.warnings == [:disputed] and summary(report).contains("unseen mended")
