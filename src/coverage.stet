@@ -151,9 +151,11 @@ spec fn is_unbroken(view: View, seen: [Observation]) -> Bool {
     and every i in view.first + 1..=view.last { saw_way_to(seen, i) }
 }
 
-// No observation is missing just before this one, and the camera could see on the way to it.
+// No observation is missing just before this one, and the camera could see on the way to it: it was
+// looking at the pipe when it left the last one, and it isn't only now able to see again.
 spec fn saw_way_to(seen: [Observation], at: Int) -> Bool {
   0 <= at < seen.size
     and seen[at].seq == (if at == 0 { 1 } else { seen[at - 1].seq + 1 })
-    and if at > 0 { seen[at - 1].sight is not :view_lost }
+    and seen[at].sight is not :view_back
+    and if at > 0 { seen[at - 1].sight is :joint | :side_pipe(_) | :crack(_) | :view_back }
 }

@@ -61,9 +61,16 @@ fn mirrored(sight: Sight) -> Sight {
 // `watched` has the true stretches, from upstream, for which the crawler's whole story arrived.
 data Trip { entry: Entry, arrived: List<Observation>, watched: List<(Int, Int)> }
 
+// What a crawler sends when it loses its view, and when it has it back.
+table Outage | at_start: Sight? | at_end: Sight? {
+  announced  | :view_lost       | none
+  found_late | none             | :view_back
+  given_up   | :abandoned       | none
+}
+
 // The cable stretches by up to 2% and slips twice by up to 1.4 m, and one joint in twenty is
 // overlooked. On a bad day the run may stop short, the view is lost, and observations never arrive.
-fn crawl(tunnel: Tunnel, is_bad_day: Bool, edit rng: random.Rng) -> Trip {
+fn crawl(tunnel: Tunnel, is_bad_day: Bool, outage: Outage, edit rng: random.Rng) -> Trip {
   length = Int(tunnel.earlier.length_cm)
   is_uphill = rng.below(2) == 0
   stretch = rng.between(-19, 19)
@@ -84,7 +91,7 @@ fn crawl(tunnel: Tunnel, is_bad_day: Bool, edit rng: random.Rng) -> Trip {
   })
 
   var arrived = List<Observation>(), watched = List<(Int, Int)>()
-  var seq = 0, blind_until = 0, clear_from: Int? = 0
+  var seq = 0, blind_until = 0, clear_from: Int? = 0, instead: Sight? = none
   for thing in route {
     if thing.cm < blind_until or (thing.sight is :joint and rng.below(20) == 0) { continue }
     seq += 1
@@ -98,7 +105,9 @@ fn crawl(tunnel: Tunnel, is_bad_day: Bool, edit rng: random.Rng) -> Trip {
     loses_view = is_bad_day and rng.below(40) == 0
     slipped = slips.sum(((at, by)) => if at < thing.cm { by } else { 0 })
     cm = thing.cm + thing.cm * stretch / 1000 + slipped + rng.between(-3, 3)
-    arrived.push(Observation { seq, cm, sight: if loses_view { :view_lost } else { thing.sight } })
+    if loses_view { instead = outage.at_start else instead }
+    arrived.push(Observation { seq, cm, sight: instead else thing.sight })
+    instead = if loses_view { outage.at_end } else { none }
     if clear_from is some(from) {
       watched.push(if is_uphill { (length - thing.cm, length - from) } else { (from, thing.cm) })
     }
@@ -117,12 +126,12 @@ table Street | cm_per_side_pipe: Int {
   empty      | 20_000
 }
 
-data Job { street: Street = :busy, names_wrong_end: Bool = false }
+data Job { street: Street = :busy, names_wrong_end: Bool = false, outage: Outage = :announced }
 
 fn survey_with(seed: u64, is_bad_day: Bool, job: Job) -> (Tunnel, Trip, Report) {
   var rng = random.new(seed)
   tunnel = random_tunnel(job.street.cm_per_side_pipe, edit rng)
-  trip = crawl(tunnel, is_bad_day, edit rng)
+  trip = crawl(tunnel, is_bad_day, job.outage, edit rng)
   named: Entry = if (trip.entry is :upstream) != job.names_wrong_end {
     :upstream
   } else {
@@ -141,6 +150,11 @@ fn claims_only_what_was_watched(seed: u64, is_bad_day: Bool, job: Job) -> Bool {
 
 test "what's called covered or gone was really watched" (seed: u64, is_bad_day: Bool, job: Job) {
   expect claims_only_what_was_watched(seed, is_bad_day, job)
+}
+
+test "however the crawler tells of losing its view" {
+  job = Job { outage: each(Outage.all) }
+  for seed in 0..300 { expect claims_only_what_was_watched(u64(seed), true, job) }
 }
 
 test "even where a run's only joint matched from the wrong end, and not from the right one" {
