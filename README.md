@@ -27,7 +27,7 @@ The first four fields name the run, and `entry` is the end that the crawler went
 | `side_pipe` | A side pipe, with its `clock` position from 1 to 12 as the crawler sees it |
 | `crack` | A crack, with a `grade` from 1 to 5 and perhaps a `clock`. Grades 4 and 5 are severe |
 | `view_lost` | The camera sees nothing until the next observation |
-| `view_back` | It can see again |
+| `view_back` | It can see again, so it couldn't since the last observation |
 | `manhole` | The run has ended at the far manhole |
 | `abandoned` | The run has ended short of it |
 

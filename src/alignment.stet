@@ -48,8 +48,10 @@ pub fn align(landmarks: [Landmark], seen: [Observation]) -> List<Match> {
 
 // Whether the crawler had a clear view of all that's between an observation and the one before.
 pub fn follows_on(seen: [Observation], at: Size) -> Bool {
+  if seen[at].sight is :view_back { return false }
   if at == 0 { return seen[0].seq == 1 }
-  seen[at].seq == seen[at - 1].seq + 1 and seen[at - 1].sight is not :view_lost
+  before = seen[at - 1]
+  seen[at].seq == before.seq + 1 and before.sight is not :view_lost and not before.sight.ends_run()
 }
 
 fn score_of(chain: Size?, links: [Link]) -> Int {

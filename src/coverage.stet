@@ -157,5 +157,7 @@ spec fn saw_way_to(seen: [Observation], at: Int) -> Bool {
   0 <= at < seen.size
     and seen[at].seq == (if at == 0 { 1 } else { seen[at - 1].seq + 1 })
     and seen[at].sight is not :view_back
-    and if at > 0 { seen[at - 1].sight is :joint | :side_pipe(_) | :crack(_) | :view_back }
+    and if at > 0 {
+      seen[at - 1].sight is :joint | :side_pipe(_) | :crack(_) | :view_back
+    }
 }
