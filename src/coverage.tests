@@ -43,6 +43,11 @@ test "so does a lost view" {
   expect covered_by(with_fifth(:view_lost)) == [(0, 2000), (3360, length)]
 }
 
+test "a manhole that's too soon to be the far one is trusted only as far as the cable" {
+  seen = whole_run()[..4] + [manhole(5, 2010)]
+  expect covered_by(seen) == [(0, 2010 - 340)]
+}
+
 test "reaching the far manhole doesn't cover the way there" {
   expect covered_by([manhole(10, length)]).is_empty() and covered_by([]).is_empty()
 }
