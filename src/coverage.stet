@@ -141,8 +141,22 @@ spec fn was_in_view(stretch: Stretch, seen: [Observation], tied: [Anchor], lengt
 spec fn could_be_at(cm: Int, observation: Int, seen: [Observation], length: Int) -> Bool {
   if observation < 0 or observation >= seen.size { return cm == 0 }
   reading = seen[observation].cm
+  is_at_far_end = seen[observation].sight is :manhole and cable_allows(length, reading)
+  if is_at_far_end { cm == length } else { cable_allows(cm, reading) }
+}
+
+spec fn cable_allows(cm: Int, reading: Int) -> Bool {
   50 * ((cm - reading).abs() - 300) <= reading.abs()
-    and if seen[observation].sight is :manhole { cm == length }
+}
+
+// Otherwise, what's claimed of every place where the crawler could be would say nothing.
+pub proof fn the_crawler_is_always_somewhere(observation: Int, seen: [Observation], length: Int) {
+  claim if 0 <= observation < seen.size {
+    could_be_at(seen[observation].cm, observation, seen, length)
+      or could_be_at(length, observation, seen, length)
+  } else {
+    could_be_at(0, observation, seen, length)
+  }
 }
 
 spec fn is_unbroken(view: View, seen: [Observation]) -> Bool {
