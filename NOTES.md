@@ -28,6 +28,7 @@
 - Two cracks match if they're within 30 cm once aligned, and within an hour on the clock face. Where the cable slipped or there's no landmark ahead, the distance allowed is wider. The most alike are matched first, and a sighting is only compared with the 64 nearest old cracks on each side.
 - An old crack with no match is unseen, and not gone, if any crack was seen on the same part of the wall within the cable's error of it, going by either the alignment or the cable's own reading.
 - A run is poorly aligned if under half of its joints or of its side pipes were matched, or if it reported a far manhole that wasn't. It also is if its matched joints and side pipes number under half of the known ones that it passed with a clear view.
+- A `manhole` is taken for the far one only if its reading is within the cable's error of the tunnel's length.
 - If a run carries on after `abandoned` or `manhole`, the way to its next observation isn't covered.
 - Where two or more known landmarks in a row weren't matched, the camera is taken to have failed, and nothing is covered between the matched ones on either side. That's so even if a new lining hid them.
 - The end that the crew named is confirmed if more side pipes match from it than from the other end, or if the joints that match number at least four more than twice the other end's. Otherwise the report warns of `end_unconfirmed`, and a stretch is covered, or a crack gone, only if it is from both ends. The other findings follow the named end.

@@ -102,8 +102,9 @@ fn by_cable(view: View, seen: [Observation], length: Int) -> Span {
   }
 
   end = seen[view.last]
-  earliest_end = if end.sight is :manhole { length } else { end.cm - cable.max_error(end.cm) }
-  Span { from_cm: latest_start, to_cm: earliest_end }
+  error = cable.max_error(end.cm)
+  is_at_far_end = end.sight is :manhole and (length - end.cm).abs() <= error
+  Span { from_cm: latest_start, to_cm: if is_at_far_end { length } else { end.cm - error } }
 }
 
 pub spec fn was_covered(cm: Int, seen: [Observation], tied: [Anchor], length: Int) -> Bool {
