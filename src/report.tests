@@ -124,6 +124,20 @@ test "nor where it stopped seeing them for a while" {
   expect summary(report) == "unseen steady 500, unseen mended 1500, gone growing 3300"
 }
 
+test "even if a slip would explain the missing joints just as well" {
+  places = List.filled_by(39, i => baseline.Distance(100 * (i + 1)))
+  tunnel = Baseline {
+    ..earlier(),
+    joints: places,
+    side_pipes: [KnownSidePipe { cm: 50, clock: 2 }],
+  }
+
+  noticed = places.filter(cm => cm <= 1300 or 1700 <= cm <= 3000)
+  seen = [side_pipe(1, 50, 2)] + List.filled_by(noticed.size, i => joint(i + 2, noticed[i]))
+  expect summary(compare(survey_of(seen), tunnel))
+    == "unseen mended 1500, unseen growing 3300, gone steady 500"
+}
+
 // The downhill run, with `sight` reported at `cm` between its first two joints.
 fn downhill_with(sight: observations.Sight, cm: observations.Reading) -> List<Observation> {
   var seen = downhill()
