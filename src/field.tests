@@ -66,6 +66,13 @@ table Outage | at_start: Sight? | at_end: Sight? {
   announced  | :view_lost       | none
   found_late | none             | :view_back
   given_up   | :abandoned       | none
+  silent     | none             | none
+}
+
+// A shorter silent outage can look just like an overlooked joint, which no program could tell it
+// from, as when the cable falls behind at the same time.
+fn shortest_noticeable(tunnel: Tunnel, slips: [(Int, Int)]) -> Int {
+  2 * tunnel.earlier.joints[0] + 1 + slips.sum(((_, by)) => max(-by, 0))
 }
 
 // The cable stretches by up to 2% and slips twice by up to 1.4 m, and one joint in twenty is
@@ -114,6 +121,7 @@ fn crawl(tunnel: Tunnel, is_bad_day: Bool, outage: Outage, edit rng: random.Rng)
 
     clear_from = if loses_view { none } else { thing.cm }
     if loses_view { blind_until = thing.cm + rng.below(800) }
+    if loses_view and outage is :silent { blind_until += shortest_noticeable(tunnel, slips) }
   }
 
   Trip { entry: if is_uphill { :downstream } else { :upstream }, arrived, watched }
@@ -152,7 +160,7 @@ test "what's called covered or gone was really watched" (seed: u64, is_bad_day: 
   expect claims_only_what_was_watched(seed, is_bad_day, job)
 }
 
-test "however the crawler tells of losing its view" {
+test "however the crawler tells of losing its view, and if it doesn't" {
   job = Job { outage: each(Outage.all) }
   for seed in 0..300 { expect claims_only_what_was_watched(u64(seed), true, job) }
 }
