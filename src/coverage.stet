@@ -19,15 +19,19 @@ data View { first: Int, last: Int }
 // In centimetres from the entry, including both ends.
 data Stretch { from: Int, to: Int, view: View }
 
-pub fn covered(seen: [Observation], tied: [Anchor], length: Int) -> List<Span> {
+pub fn covered(
+  seen: [Observation],
+  tied: [Anchor],
+  landmarks: [Landmark],
+  length: Int,
+) -> List<Span> {
   claim every cm: Int {
     if spans.include(result, cm) { was_covered(cm, seen, tied, length) }
   }
 
-  spans.common(
-    stretches(seen, tied, length).map(stretch => Span { from_cm: stretch.from, to_cm: stretch.to }),
-    where_landmarks_were_noticed(tied),
-  )
+  in_view = stretches(seen, tied, length).map(each => Span { from_cm: each.from, to_cm: each.to })
+  noticed = spans.common(in_view, where_landmarks_were_noticed(tied))
+  spans.common(noticed, spans.outside(blind_spots(seen, tied, landmarks), length))
 }
 
 // How many of the known landmarks the crawler went by with a clear view, going by its cable alone.
@@ -52,6 +56,30 @@ fn where_landmarks_were_noticed(tied: [Anchor]) -> List<Span> {
       last.to_cm = after.cm
     } else {
       found.push(Span { from_cm: before.cm, to_cm: after.cm })
+    }
+  }
+
+  found
+}
+
+// Where the camera may have failed, going by the cable. The alignment can't be left to say, since
+// it may take missed joints for a slip, or be out by a pipe.
+fn blind_spots(seen: [Observation], tied: [Anchor], landmarks: [Landmark]) -> List<Span> {
+  last = seen.last() else return []
+  var found = List<Span>()
+  for i, before in tied {
+    after = tied.get(i + 1)
+    end = after?.reading else last.cm
+    run_out = end - before.reading
+
+    // Passing this landmark as well would be one miss too many.
+    limit = before.landmark + max_missed_in_a_row + 1
+    is_past_by_alignment = after is some(anchor) and anchor.landmark > limit
+    is_past_by_cable = landmarks.get(limit) is some(landmark)
+      and landmark.cm < before.cm + run_out - cable.usual_error(run_out)
+    if is_past_by_alignment or is_past_by_cable {
+      from_cm = before.reading - cable.max_error(before.reading)
+      found.push(Span { from_cm, to_cm: end + cable.max_error(end) })
     }
   }
 

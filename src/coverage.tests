@@ -15,7 +15,7 @@ const landmarks: List<Landmark> = List.filled_by(9, i => Landmark {
 
 fn covered_by(seen: [Observation]) -> List<(Int, Int)> {
   tied = anchors.of(alignment.align(landmarks, seen), landmarks, seen)
-  covered(seen, tied, length).map(span => (span.from_cm, span.to_cm))
+  covered(seen, tied, landmarks, length).map(span => (span.from_cm, span.to_cm))
 }
 
 fn with_fifth(sight: Sight) -> List<Observation> {
@@ -60,8 +60,8 @@ fn overlooking(places: [Int]) -> List<Observation> {
 
 test "one overlooked landmark leaves no gap, but two in a row do" {
   expect covered_by(overlooking([500, 1500, 4500])) == [(0, length)]
-  expect covered_by(overlooking([2000, 2500])) == [(0, 1500), (3000, length)]
-  expect covered_by(overlooking([500, 1000, 4000, 4500])) == [(1500, 3500)]
+  expect covered_by(overlooking([2000, 2500])) == [(0, 1500 - 330), (3000 + 360, length)]
+  expect covered_by(overlooking([500, 1000, 4000, 4500])) == [(1500 + 330, 3500 - 370)]
   expect covered_by([manhole(1, length)]).is_empty()
 }
 

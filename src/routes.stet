@@ -40,7 +40,7 @@ pub fn Route.covered(self, seen: [Observation], earlier: Baseline) -> List<Span>
     if spans.include(result, cm) { @did_cover(cm, seen, earlier) }
   }
 
-  from_entry = coverage.covered(seen, @tied, earlier.length_cm)
+  from_entry = coverage.covered(seen, @tied, earlier.landmarks_from(@entry), earlier.length_cm)
   match @entry {
     :upstream => from_entry
     :downstream => spans.mirrored(from_entry, earlier.length_cm)

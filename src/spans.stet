@@ -26,6 +26,19 @@ pub fn common(a: [Span], b: [Span]) -> List<Span> {
   shared
 }
 
+// The parts of a tunnel that aren't inside any of the gaps, which may overlap and be in any order.
+pub fn outside(gaps: [Span], length: Int) -> List<Span> {
+  var left = List<Span>(), from_cm = 0
+  for gap in gaps.sorted_by(each => each.from_cm) {
+    to_cm = min(gap.from_cm, length)
+    if from_cm < to_cm { left.push(Span { from_cm, to_cm }) }
+    from_cm = max(from_cm, max(to_cm, gap.to_cm))
+  }
+
+  if from_cm < length { left.push(Span { from_cm, to_cm: length }) }
+  left
+}
+
 // The same parts, measured from the other end of a tunnel.
 pub fn mirrored(spans: [Span], length: Int) -> List<Span> {
   claim every cm: Int {
