@@ -74,6 +74,14 @@ test "nothing is gone if the crew named the wrong end, and a side pipe shows it"
   expect not summary(report).contains("gone")
 }
 
+test "nor if a side pipe that's been put in since happens to fit the wrong end" {
+  // The crawler went in upstream, and never got near "growing".
+  seen = [crack(1, 500, 3), joint(2, 1000), side_pipe(3, 1520, 10)]
+  report = compare(survey_of(seen, :downstream), earlier())
+  expect report.warnings == [:incomplete, :end_unconfirmed] and report.covered.is_empty()
+  expect not summary(report).contains("gone")
+}
+
 // With no side pipe, the tunnel looks the same from both ends.
 fn plain_tunnel() -> Baseline { Baseline { ..earlier(), side_pipes: [] } }
 
