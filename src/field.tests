@@ -134,11 +134,21 @@ table Street | cm_per_side_pipe: Int {
   empty      | 20_000
 }
 
-data Job { street: Street = :busy, names_wrong_end: Bool = false, outage: Outage = :announced }
+data Job {
+  street: Street = :busy,
+  names_wrong_end: Bool = false,
+  outage: Outage = :announced,
+  has_new_side_pipe: Bool = false,
+}
 
 fn survey_with(seed: u64, is_bad_day: Bool, job: Job) -> (Tunnel, Trip, Report) {
   var rng = random.new(seed)
-  tunnel = random_tunnel(job.street.cm_per_side_pipe, edit rng)
+  var tunnel = random_tunnel(job.street.cm_per_side_pipe, edit rng)
+  if job.has_new_side_pipe {
+    (cm, clock) = (rng.between(1, tunnel.earlier.length_cm - 1), rng.between(1, 12))
+    tunnel.things.push(Thing { cm, sight: :side_pipe(SidePipe { clock }) })
+  }
+
   trip = crawl(tunnel, is_bad_day, job.outage, edit rng)
   named: Entry = if (trip.entry is :upstream) != job.names_wrong_end {
     :upstream
@@ -169,13 +179,18 @@ test "even where a run's only joint matched from the wrong end, and not from the
   expect claims_only_what_was_watched(4458, true, Job { street: :empty, names_wrong_end: true })
 }
 
-test "a report warns if the crew named the wrong end" (
-  seed: u64,
-  is_bad_day: Bool,
-  street: Street,
-) {
-  (_, _, result) = survey_with(seed, is_bad_day, Job { street, names_wrong_end: true })
-  expect result.warnings.has(:poorly_aligned) or result.warnings.has(:end_unconfirmed)
+fn warns_of_wrong_end(seed: u64, is_bad_day: Bool, job: Job) -> Bool {
+  (_, _, result) = survey_with(seed, is_bad_day, Job { ..job, names_wrong_end: true })
+  result.warnings.has(:poorly_aligned) or result.warnings.has(:end_unconfirmed)
+}
+
+test "a report warns if the crew named the wrong end" (seed: u64, is_bad_day: Bool, job: Job) {
+  expect warns_of_wrong_end(seed, is_bad_day, job)
+}
+
+test "even on a bad day, in a tunnel with a side pipe that the archive doesn't know" {
+  job = Job { street: each(Street.all), has_new_side_pipe: true }
+  for seed in 0..500 { expect warns_of_wrong_end(u64(seed), true, job) }
 }
 
 // What has really become of each old crack, beside what the report says.
