@@ -35,11 +35,18 @@ pub fn are_convincing(anchors: [Anchor], seen: [Observation], passed: Int) -> Bo
     and 2 * count_matched(anchors, seen, sight => sight is :joint | :side_pipe(_)) >= passed
 }
 
-// Whether one alignment shows that another, from the tunnel's other end, is wrong. A slip or two
-// will fit evenly spaced joints to either end, so they count only if far more of them match, and
-// not just the first few.
-pub fn rule_out(anchors: [Anchor], others: [Anchor], seen: [Observation]) -> Bool {
-  count_matched(anchors, seen, is_side_pipe) > count_matched(others, seen, is_side_pipe)
+// Whether one alignment shows that another, from the tunnel's other end, is wrong. One side pipe
+// that the other can't match may be a new one, so that's enough only if the other has also passed a
+// known one without a match. A slip or two will fit evenly spaced joints to either end, so they
+// count only if far more of them match, and not just the first few.
+pub fn rule_out(
+  anchors: [Anchor],
+  others: [Anchor],
+  seen: [Observation],
+  has_other_missed_side_pipe: Bool,
+) -> Bool {
+  lead = count_matched(anchors, seen, is_side_pipe) - count_matched(others, seen, is_side_pipe)
+  lead >= (if has_other_missed_side_pipe { 1 } else { 2 })
     or count_matched(anchors, seen, is_joint) >= 2 * count_matched(others, seen, is_joint) + 4
 }
 

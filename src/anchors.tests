@@ -37,10 +37,16 @@ test "half of the landmarks that the crawler passed have to be matched, and a ma
   expect not are_convincing(matching([entry, 0]), [manhole(1, 900)], 1)
 }
 
-test "the other end is ruled out by one more side pipe, or by far more joints" {
-  seen = List.filled_by(6, i => joint(i + 1, 100 * i)) + [side_pipe(7, 650, 3)]
-  expect rule_out(matching([6]), matching([0, 1]), seen)
-  expect not rule_out(matching([0, 1, 6]), matching([6]), seen)
-  expect rule_out(matching([0, 1, 2, 3, 4, 5]), matching([0]), seen)
-  expect not rule_out(matching([0, 1, 2, 3, 4]), matching([0]), seen)
+test "the other end is ruled out by far more joints" {
+  seen = List.filled_by(6, i => joint(i + 1, 100 * i))
+  expect rule_out(matching([0, 1, 2, 3, 4, 5]), matching([0]), seen, each(false, true))
+  expect not rule_out(matching([0, 1, 2, 3, 4]), matching([0]), seen, each(false, true))
+}
+
+test "or by two more side pipes, or by one more if it has missed a known one" {
+  seen = [joint(1, 100), joint(2, 200), side_pipe(3, 650, 3), side_pipe(4, 750, 3)]
+  expect rule_out(matching([2, 3]), matching([0, 1]), seen, false)
+  expect rule_out(matching([2]), matching([0, 1]), seen, true)
+  expect not rule_out(matching([2]), matching([0, 1]), seen, false)
+  expect not rule_out(matching([0, 1, 2]), matching([2]), seen, each(false, true))
 }

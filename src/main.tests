@@ -243,7 +243,10 @@ test "a run that goes quiet is reported as it stands, and again when the rest ar
     write_file("in/a.jsonl", whole_run("a")[..3].join(""))
     wait(50s)
     expect verdict("a") == "no report"
-    expect becomes_true(15s, () => verdict("a") == "c1 worse, c2 unseen, incomplete")
+    expect becomes_true(
+      15s,
+      () => verdict("a") == "c1 worse, c2 unseen, incomplete, end_unconfirmed",
+    )
 
     write_file("in/rest.jsonl", whole_run("a")[3..].join(""))
     expect becomes_true(2s, () => verdict("a") == "c1 worse, c2 gone")

@@ -59,8 +59,13 @@ test "the findings are the same from either end, with the worse one first" {
 test "what's beyond the end of an interrupted run is unseen" {
   report = compare(survey_of(uphill()[..4], :downstream), earlier())
   expect summary(report) == "worse growing 3300, new - 2700, unseen steady 500, unseen mended 1500"
-  expect report.covered == [Span { from_cm: 2830, to_cm: 4000 }]
-  expect report.warnings == [:incomplete]
+  expect report.covered.is_empty() and report.warnings == [:incomplete, :end_unconfirmed]
+
+  // By here, a crawler from the other end would have passed the side pipe.
+  longer = compare(survey_of(uphill()[..6], :downstream), earlier())
+  expect summary(longer) == "worse growing 3300, new - 2700, unseen steady 500, gone mended 1500"
+  expect longer.covered == [Span { from_cm: 1477, to_cm: 4000 }]
+  expect longer.warnings == [:incomplete]
 }
 
 test "a crack whose observation went missing is unseen" {
@@ -137,11 +142,12 @@ test "even if a slip would explain the missing joints just as well" {
   tunnel = Baseline {
     ..earlier(),
     joints: places,
-    side_pipes: [KnownSidePipe { cm: 50, clock: 2 }],
+    side_pipes: [KnownSidePipe { cm: 30, clock: 2 }, KnownSidePipe { cm: 70, clock: 4 }],
   }
 
   noticed = places.filter(cm => cm <= 1300 or 1700 <= cm <= 3000)
-  seen = [side_pipe(1, 50, 2)] + List.filled_by(noticed.size, i => joint(i + 2, noticed[i]))
+  seen = [side_pipe(1, 30, 2), side_pipe(2, 70, 4)]
+    + List.filled_by(noticed.size, i => joint(i + 3, noticed[i]))
   expect summary(compare(survey_of(seen), tunnel))
     == "unseen mended 1500, unseen growing 3300, gone steady 500"
 }

@@ -2,7 +2,7 @@
 // name the wrong one, and a plain tunnel looks the same from both.
 import ./alignment
 import ./anchors { Anchor }
-import ./baseline { Baseline, turn_clock }
+import ./baseline { Baseline, Landmark, turn_clock }
 import ./coverage
 import ./observations { Entry, Hour, Observation }
 import ./pairing { Sighting }
@@ -31,7 +31,19 @@ pub fn Route.is_convincing(self, seen: [Observation], earlier: Baseline) -> Bool
 // The same run from the other end, unless the landmarks rule that out.
 pub fn Route.rival(self, seen: [Observation], earlier: Baseline) -> Route? {
   other = Route.from(@entry.opposite(), seen, earlier)
-  if anchors.rule_out(@tied, other.tied, seen) { none } else { other }
+  has_missed = other.has_missed_side_pipe(seen, earlier)
+  if anchors.rule_out(@tied, other.tied, seen, has_missed) { none } else { other }
+}
+
+// Whether the crawler had a clear view of a known side pipe that has no match.
+fn Route.has_missed_side_pipe(self, seen: [Observation], earlier: Baseline) -> Bool {
+  matched = Set.of(@tied.map(anchor => anchor.landmark))
+  var unmatched = List<Landmark>()
+  for at, landmark in earlier.landmarks_from(@entry) {
+    if landmark.kind is :side_pipe(_) and not matched.has(at) { unmatched.push(landmark) }
+  }
+
+  coverage.count_passed(unmatched, seen, earlier.length_cm) > 0
 }
 
 // The result is measured from the upstream manhole.
