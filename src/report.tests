@@ -176,6 +176,22 @@ test "an old crack isn't gone if a new one may be it" {
     == "worse growing 3300, new - 700, new - 2700, unseen steady 500, gone mended 1500"
 }
 
+test "in a brick tunnel, a cable that only stretches doesn't give a crack to its neighbour" {
+  tunnel = Baseline {
+    ..plain_tunnel(),
+    length_cm: 10_000,
+    joints: [],
+    cracks: [
+      KnownCrack { id: "growing", cm: 4000, grade: 1 },
+      KnownCrack { id: "mended", cm: 4080, grade: 3 },
+    ],
+  }
+
+  seen = [crack(1, 4080, 3), crack(2, 5100, 2), manhole(3, 10_200)]
+  expect summary(compare(survey_of(seen), tunnel))
+    == "worse growing 4000, new - 5000, unseen mended 4080"
+}
+
 test "in a first survey every crack is new, with the highest grade first" {
   report = first(survey_of(uphill(), :downstream))
   expect summary(report) == "new - 1300, new - 700, new - 3380"
