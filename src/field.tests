@@ -220,3 +220,56 @@ test "despite slips, 99% of the cracks that remain are judged rightly, and 70% o
   expect 100 * all.count(both => both == (status, status))
     >= percent * all.count(((truth, _)) => truth == status)
 }
+
+type PerMille = Int where -19 <= it <= 19
+
+test "however few the landmarks, a cable that only stretches finds each crack again" (
+  seed: u64,
+  stretch: PerMille,
+  entry: Entry,
+) {
+  var rng = random.new(seed)
+  length = rng.between(1000, 30_000)
+  joints = List.filled_by(rng.below(4), _ => baseline.Distance(rng.between(1, length - 1)))
+  cracks = List.filled_by(length / 50 - 1, i => KnownCrack {
+    id: "c{i}",
+    cm: 50 * (i + 1),
+    grade: rng.between(1, 5),
+  })
+
+  var things = joints.map(cm => Thing { cm, sight: :joint })
+  var expected = List<(Int, Int)>()
+  for crack in cracks {
+    if rng.below(3) == 0 { continue }
+    grade = rng.between(1, 5)
+    things.push(Thing { cm: crack.cm, sight: :crack(Crack { grade }) })
+    expected.push((crack.cm, grade))
+  }
+
+  route = things
+      .map(thing => Thing {
+        ..thing,
+        cm: if entry is :upstream { thing.cm } else { length - thing.cm },
+      })
+      .sorted_by(thing => thing.cm)
+    + [Thing { cm: length, sight: :manhole }]
+  seen = List.filled_by(route.size, i => Observation {
+    seq: i + 1,
+    cm: route[i].cm + route[i].cm * stretch / 1000,
+    sight: route[i].sight,
+  })
+
+  earlier = Baseline {
+    tunnel: "fleet",
+    date: date("2025-06-01"),
+    length_cm: length,
+    joints,
+    side_pipes: [],
+    cracks,
+  }
+
+  findings = report.compare(survey_of(seen, entry), earlier).findings
+  expect findings.all(each => each.status is not :new)
+  expect findings.filter_map(each => each.grade.map(grade => (each.cm, Int(grade)))).sorted()
+    == expected
+}
