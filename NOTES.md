@@ -25,6 +25,7 @@
 - A run's new observations are saved, and so reported, only once their alerts are. Until then they wait in the inbox.
 - An alert that's deleted is raised again if its upload is read again, as it is at each start.
 - Both versions of a disputed observation are kept, reported and, if severe, alerted.
+- Between two matched landmarks, a difference of up to 10 cm plus 2% is taken for stretch, and spread evenly. A larger one is a slip, and a crack is then measured from the nearer landmark. Past the last match, stretch isn't corrected.
 - Two cracks match if they're within 30 cm once aligned, and within an hour on the clock face. Where the cable slipped or there's no landmark ahead, the distance allowed is wider. The most alike are matched first, and a sighting is only compared with the 64 nearest old cracks on each side.
 - An old crack with no match is unseen, and not gone, if any crack was seen on the same part of the wall within the cable's error of it, going by either the alignment or the cable's own reading.
 - A run is poorly aligned if under half of its joints or of its side pipes were matched, or if it reported a far manhole that wasn't. It also is if its matched joints and side pipes number under half of the known ones that it passed with a clear view.

@@ -85,14 +85,18 @@ pub fn place(anchors: [Anchor], observation: Size, reading: Int) -> Place {
   }
 
   backward = after.cm - (after.reading - reading)
+  (low, high) = (min(forward, backward), max(forward, backward))
 
-  // The shorter measurement has had less chance to slip.
-  is_before_nearer = (reading - before.reading).abs() <= (after.reading - reading).abs()
-  Place {
-    cm: if is_before_nearer { forward } else { backward },
-    low: min(forward, backward),
-    high: max(forward, backward),
+  // If the two differ by no more than the cable can stretch, that's spread evenly along the way.
+  run_out = after.reading - before.reading
+  if before.reading < reading < after.reading and high - low <= cable.usual_error(run_out) {
+    cm = forward + (backward - forward) * (reading - before.reading) / run_out
+    return Place { cm, low, high }
   }
+
+  // Otherwise it slipped, and the shorter measurement has had less chance to.
+  is_before_nearer = (reading - before.reading).abs() <= (after.reading - reading).abs()
+  Place { cm: if is_before_nearer { forward } else { backward }, low, high }
 }
 
 // The anchors start at the entry, and go on in the order of both the run and the tunnel. Each of
