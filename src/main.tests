@@ -290,6 +290,19 @@ test "a report that's deleted or damaged is made again from its survey" {
   })
 }
 
+test "a survey that's rebuilt from a corrected upload gets a new report" {
+  with_machine(() => {
+    write_file("in/a.jsonl", whole_run("a").join("").replace(`"grade":4`, `"grade":1`))
+    expect run_command("{worker()} --once").exit_code == 0
+    expect verdict("a") == "c2 gone, c1 no_worse"
+
+    write_file("in/a.jsonl", whole_run("a").join(""))
+    remove_file("out/surveys/{label("a")}.json")
+    expect run_command("{worker()} --once").exit_code == 0
+    expect verdict("a") == "c1 worse, c2 gone"
+  })
+}
+
 // ## Several things at once
 
 test "alerts and assembly carry on while every call to the archive is stuck" {
