@@ -1,6 +1,7 @@
 // These tests run the real main on a simulated machine.
 import json
 import tasks
+import ./observations
 import ./report { Report }
 import ./surveys { Survey }
 import server/scenarios {
@@ -300,6 +301,31 @@ test "a survey that's rebuilt from a corrected upload gets a new report" {
     remove_file("out/surveys/{label("a")}.json")
     expect run_command("{worker()} --once").exit_code == 0
     expect verdict("a") == "c1 worse, c2 gone"
+  })
+}
+
+// A crack's reading is 200 cm for each step of `place`.
+data Correction { place: observations.Grade, grade: observations.Grade, deletes_survey: Bool }
+
+test "whatever came before, a report is the one that its survey would get afresh" (
+  corrections: [Correction; 3],
+) {
+  with_machine(() => {
+    for Correction { place, grade, deletes_survey } in corrections {
+      if deletes_survey and not saved("a").is_empty() {
+        remove_file("out/surveys/{label("a")}.json")
+      }
+
+      crack = line("a", 1, 200 * place, `"crack","grade":` + "{grade}")
+      write_file("in/a.jsonl", crack + whole_run("a")[1..].join(""))
+      expect run_command("{worker()} --once").exit_code == 0
+    }
+
+    report_file = "out/reports/{label("a")}.json"
+    kept = read_file(report_file)
+    remove_file(report_file)
+    expect run_command("{worker()} --once").exit_code == 0
+    expect read_file(report_file) == kept
   })
 }
 
