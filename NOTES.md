@@ -38,5 +38,6 @@
 - With no earlier survey, a report's distances are the cable's, from the end that `measured_from` names. A wrong `--archive` that answers 404 gives such reports too. To have a report made again, delete it and restart the worker.
 - At most four surveys are fetched at once. A failed fetch is tried again after 30 s, for as long as it takes, and an answer of over 128 MiB counts as failed.
 - `--once` reports incomplete runs without waiting, and tries everything just once.
+- To take back a wrong line, stop the worker, correct the upload and delete the run's survey, with all of its uploads in the inbox. Its report is then made again. A report with no `survey_sha256` is made again only if the number of observations changes.
 - A damaged file in surveys/ is left alone and logged. Delete it to have it rebuilt from the inbox.
 - Only one worker can use an out folder at a time.

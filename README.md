@@ -39,7 +39,7 @@ The first four fields name the run, and `entry` is the end that the crawler went
 |-|-|
 | alerts/ | A file for each severe crack, placed by the crawler's own readings |
 | surveys/ | All that has arrived for each run |
-| reports/ | A report for each run. It's written when the run is complete or has been quiet for `--patience`, and again if more arrives |
+| reports/ | A report for each run. It's written when the run is complete or has been quiet for `--patience`, and again if its survey changes, which the worker tells by the report's `survey_sha256` |
 
 A report lists the stretches that were surely covered, and then its findings in this order:
 

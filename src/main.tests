@@ -1,5 +1,7 @@
 // These tests run the real main on a simulated machine.
+import codec
 import json
+import sha256
 import tasks
 import ./observations
 import ./report { Report }
@@ -225,13 +227,16 @@ test "a report's file has all that an engineer needs" {
   with_machine(() => {
     write_file("in/a.jsonl", whole_run("a").join(""))
     expect run_command("{worker()} --once").exit_code == 0
+    survey = read_file("out/surveys/{label("a")}.json") else ""
     expect json.equals(
       read_file("out/reports/{label("a")}.json") else "",
       `{"survey":{"tunnel":"fleet","date":"2027-01-07","run":"a","entry":"upstream"},`
         + `"observations":5,"compared_with":"2025-06-01","measured_from":"upstream",`
         + `"warnings":[],"covered":[{"from_cm":0,"to_cm":2000}],"findings":[`
         + `{"status":"worse","cm":200,"id":"c1","previous_grade":1,"seq":1,"grade":4},`
-        + `{"status":"gone","cm":1700,"id":"c2","previous_grade":2}]}`,
+        + `{"status":"gone","cm":1700,"id":"c2","previous_grade":2}],"survey_sha256":"`
+        + codec.hex(sha256.sha256(survey.trim_end()))
+        + `"}`,
     )
   })
 }
@@ -286,6 +291,19 @@ test "a report that's deleted or damaged is made again from its survey" {
 
     report_file = "out/reports/{label("a")}.json"
     if each(true, false) { remove_file(report_file) } else { write_file(report_file, "damaged") }
+    expect run_command("{worker()} --once").exit_code == 0
+    expect verdict("a") == "c1 worse, c2 gone"
+  })
+}
+
+test "a report that has no survey_sha256 is kept until its survey grows" {
+  with_machine(() => {
+    write_file("in/a.jsonl", whole_run("a")[..3].join(""))
+    write_file("out/reports/{label("a")}.json", `{"observations":3}`)
+    expect run_command("{worker()} --once").exit_code == 0
+    expect read_file("out/reports/{label("a")}.json") == `{"observations":3}`
+
+    write_file("in/a.jsonl", whole_run("a").join(""))
     expect run_command("{worker()} --once").exit_code == 0
     expect verdict("a") == "c1 worse, c2 gone"
   })

@@ -1,6 +1,9 @@
 // Works through the backlog: fetches each survey's predecessor, compares them and saves the report.
+import codec
 import cores
+import format { Flat }
 import json { Json }
+import sha256
 import system
 import tasks
 import ./archive { Archive }
@@ -8,7 +11,7 @@ import ./backlog { Backlog }
 import ./baseline { Baseline }
 import ./inbox { Mode }
 import ./outbox { Outbox }
-import ./report { Status }
+import ./report { Report, Status }
 import ./surveys { Survey }
 
 const max_at_once = 4
@@ -71,12 +74,21 @@ fn Reporter.bring_up_to_date(self, label: Str) -> Outcome {
   :done
 }
 
-data Progress is Json { observations: Int }
+data ReportFile is Json { report: Flat<Report>, survey_sha256: Text }
 
-// A survey only grows, so its size says which version a report is of.
+// The parts of a report's file that say which version of a survey it's of. The size isn't enough,
+// since a survey can be deleted and rebuilt, but older reports have nothing else.
+data Source is Json { observations: Int, survey_sha256: Text? }
+
+fn fingerprint(survey: Survey) -> Text { codec.hex(sha256.sha256(json.encode(survey))) }
+
 fn Reporter.is_reported(self, label: Str, survey: Survey) -> Bool {
-  progress = @out.load<Progress>(:reports, label) catch json.Error(_) { return false }
-  progress?.observations == survey.observations.size
+  saved = @out.load<Source>(:reports, label) catch json.Error(_) { return false }
+  source = saved else return false
+  if source.observations != survey.observations.size { return false }
+  reported = source.survey_sha256 else return true
+  current = cores.compute(() => fingerprint(survey)) else fail NoAnswer {}
+  reported == current
 }
 
 // Returns the report's file, and a summary for the log.
@@ -84,7 +96,10 @@ fn write_up(survey: Survey, earlier: Baseline?) -> (Text, Text) {
   result = if earlier is some(found) { report.compare(survey, found) } else { report.first(survey) }
   counts = Status.all.map(status => "{result.count(status)} {status.name}")
   (
-    json.pretty(json.encode(result)),
+    json.pretty(json.encode(ReportFile {
+      report: Flat(result),
+      survey_sha256: fingerprint(survey),
+    })),
     (counts + result.warnings.map(each => "{each.name}")).join(", "),
   )
 }
