@@ -72,7 +72,7 @@ And of the rest of the worker:
 - An answer from the archive is used only if it's of the right tunnel and an earlier day. That's checked on every call.
 
 ## What's only tested
-- That the matches are the right ones, from either end, and where a new crack is placed. In simulated tunnels with side pipes, two slips and no interruptions, over 99% of the cracks that remain get the right status, and about 70% of mended ones are called gone. Nearly all the rest of those stay unseen. None that remains was called gone, even with interruptions, a camera that silently misses two or more joints, no side pipes or the wrong end named.
+- That the matches are the right ones, from either end, and where a new crack is placed. In simulated tunnels with side pipes, two slips and no interruptions, over 99% of the cracks that remain get the right status, and about 73% of mended ones are called gone. Nearly all the rest of those stay unseen. None that remains was called gone, even with interruptions, a camera that silently misses two or more joints, no side pipes or the wrong end named.
 - That naming the wrong end gets a warning in other tunnels. It did in every simulated run, but a side pipe that matches only from the wrong end would get past it. With the wrong end named, a crack that's worse may be listed as one new and one unseen.
 - Which runs are `poorly_aligned` or `incomplete`, that anything is ever covered or gone at all, and the order of the findings after the worse ones.
 - Reading uploads, including lines that break off and are sent again onto the same file.

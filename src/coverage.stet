@@ -66,20 +66,23 @@ fn where_landmarks_were_noticed(tied: [Anchor]) -> List<Span> {
 // it may take missed joints for a slip, or be out by a pipe.
 fn blind_spots(seen: [Observation], tied: [Anchor], landmarks: [Landmark]) -> List<Span> {
   last = seen.last() else return []
+  joints = landmarks.filter(landmark => landmark.kind is :joint)
   var found = List<Span>()
   for i, before in tied {
     after = tied.get(i + 1)
-    end = after?.reading else last.cm
-    run_out = end - before.reading
+    end = if after is some(anchor) { seen[anchor.observation] } else { last }
+    skipped = if after is some(anchor) { anchor.landmark - before.landmark - 1 } else { 0 }
 
-    // Passing this landmark as well would be one miss too many.
-    limit = before.landmark + max_missed_in_a_row + 1
-    is_past_by_alignment = after is some(anchor) and anchor.landmark > limit
-    is_past_by_cable = landmarks.get(limit) is some(landmark)
-      and landmark.cm < before.cm + run_out - cable.usual_error(run_out)
-    if is_past_by_alignment or is_past_by_cable {
+    // The joints that the cable reached, apart from one that the crawler saw at the end.
+    run_out = end.cm - before.reading
+    reach = before.cm + run_out + cable.usual_error(run_out)
+    passed = joints.partition_point(joint => joint.cm <= reach)
+      - joints.partition_point(joint => joint.cm <= before.cm)
+      - if end.sight is :joint { 1 } else { 0 }
+
+    if max(skipped, passed) > max_missed_in_a_row {
       from_cm = before.reading - cable.max_error(before.reading)
-      found.push(Span { from_cm, to_cm: end + cable.max_error(end) })
+      found.push(Span { from_cm, to_cm: end.cm + cable.max_error(end.cm) })
     }
   }
 

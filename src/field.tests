@@ -72,7 +72,9 @@ table Outage | at_start: Sight? | at_end: Sight? {
 // A shorter silent outage can look just like an overlooked joint, which no program could tell it
 // from, as when the cable falls behind at the same time.
 fn shortest_noticeable(tunnel: Tunnel, slips: [(Int, Int)]) -> Int {
-  2 * tunnel.earlier.joints[0] + 1 + slips.sum(((_, by)) => max(-by, 0))
+  pitch = tunnel.earlier.joints[0]
+  behind = slips.sum(((_, by)) => max(-by, 0))
+  if behind == 0 { 2 * pitch + 1 } else { 3 * pitch + behind }
 }
 
 // The cable stretches by up to 2% and slips twice by up to 1.4 m, and one joint in twenty is
@@ -212,11 +214,11 @@ test "nor is one that the alignment puts further off than the cable can be" {
     .all(((truth, said)) => said != :gone or truth == :gone)
 }
 
-test "despite slips, 99% of the cracks that remain are judged rightly, and 70% of the mended" {
+test "despite slips, 99% of the cracks that remain are judged rightly, and 72% of the mended" {
   var all = List<(Status, Status)>()
   for seed in 0..300 { all.append(verdicts(u64(seed), false)) }
 
-  (status, percent) = each((Status.worse, 99), (Status.no_worse, 99), (Status.gone, 70))
+  (status, percent) = each((Status.worse, 99), (Status.no_worse, 99), (Status.gone, 72))
   expect 100 * all.count(both => both == (status, status))
     >= percent * all.count(((truth, _)) => truth == status)
 }
