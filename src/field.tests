@@ -195,6 +195,11 @@ test "even on a bad day, in a tunnel with a side pipe that the archive doesn't k
   for seed in 0..500 { expect warns_of_wrong_end(u64(seed), true, job) }
 }
 
+test "and where the camera silently missed a known side pipe as well" {
+  job = Job { outage: :silent, has_new_side_pipe: true }
+  expect warns_of_wrong_end(each(101_236, 101_547), true, job)
+}
+
 // What has really become of each old crack, beside what the report says.
 fn verdicts(seed: u64, is_bad_day: Bool, job: Job = Job {}) -> List<(Status, Status)> {
   (tunnel, _, result) = survey_with(seed, is_bad_day, job)
