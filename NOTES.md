@@ -32,7 +32,7 @@
 - A `manhole` is taken for the far one only if its reading is within the cable's error of the tunnel's length.
 - If a run carries on after `abandoned` or `manhole`, the way to its next observation isn't covered.
 - Where two or more known landmarks in a row weren't matched, or the cable ran past two joints that the crawler didn't report, the camera is taken to have failed. Nothing is covered between the matched ones on either side, or within the cable's error of their readings. That's so even if a new lining hid them, or it was only a slip of two pipes.
-- The end that the crew named is confirmed if two more side pipes match from it than from the other end, or if the joints that match number at least four more than twice the other end's. One more side pipe is enough if a crawler from the other end would have had a clear view of a known one that has no match. Otherwise the report warns of `end_unconfirmed`, and a stretch is covered, or a crack gone, only if it is from both ends. The other findings follow the named end.
+- The end that the crew named is confirmed if two more side pipes match from it than from the other end, or if the joints that match number at least four more than twice the other end's. One more side pipe is enough if a crawler from the other end would have covered a known one that has no match. Otherwise the report warns of `end_unconfirmed`, and a stretch is covered, or a crack gone, only if it is from both ends. The other findings follow the named end.
 - A crack is new if the previous survey doesn't list it, whatever that survey covered.
 - Within a status, findings are in order of grade, highest first, and then of distance.
 - With no earlier survey, a report's distances are the cable's, from the end that `measured_from` names. A wrong `--archive` that answers 404 gives such reports too. To have a report made again, delete it and restart the worker.

@@ -131,8 +131,10 @@ test "nothing is gone if the crawler saw no landmarks on its way" {
 }
 
 test "nor where it stopped seeing them for a while" {
-  seen = [side_pipe(1, 2500, 2), joint(2, 3000), manhole(3, 4000)]
-  report = compare(survey_of(seen), earlier())
+  var tunnel = earlier()
+  tunnel.side_pipes.push(KnownSidePipe { cm: 3500, clock: 4 })
+  seen = [side_pipe(1, 2500, 2), joint(2, 3000), side_pipe(3, 3500, 4), manhole(4, 4000)]
+  report = compare(survey_of(seen), tunnel)
   expect report.covered == [Span { from_cm: 2850, to_cm: 4000 }] and report.warnings.is_empty()
   expect summary(report) == "unseen steady 500, unseen mended 1500, gone growing 3300"
 }

@@ -2,7 +2,7 @@
 // name the wrong one, and a plain tunnel looks the same from both.
 import ./alignment
 import ./anchors { Anchor }
-import ./baseline { Baseline, Landmark, turn_clock }
+import ./baseline { Baseline, turn_clock }
 import ./coverage
 import ./observations { Entry, Hour, Observation }
 import ./pairing { Sighting }
@@ -35,15 +35,16 @@ pub fn Route.rival(self, seen: [Observation], earlier: Baseline) -> Route? {
   if anchors.rule_out(@tied, other.tied, seen, has_missed) { none } else { other }
 }
 
-// Whether the crawler had a clear view of a known side pipe that has no match.
+// Whether a known side pipe has no match, in a stretch that the crawler would have covered.
 fn Route.has_missed_side_pipe(self, seen: [Observation], earlier: Baseline) -> Bool {
   matched = Set.of(@tied.map(anchor => anchor.landmark))
-  var unmatched = List<Landmark>()
+  covered = @covered(seen, earlier)
   for at, landmark in earlier.landmarks_from(@entry) {
-    if landmark.kind is :side_pipe(_) and not matched.has(at) { unmatched.push(landmark) }
+    if landmark.kind is not :side_pipe(_) or matched.has(at) { continue }
+    if spans.include(covered, earlier.turn(landmark.cm, @entry)) { return true }
   }
 
-  coverage.count_passed(unmatched, seen, earlier.length_cm) > 0
+  false
 }
 
 // The result is measured from the upstream manhole.
