@@ -6,6 +6,10 @@
 - **What does "worsening defects first" mean?** It's taken as the order within a report. A crack that's worse but not severe gets no alert of its own.
 - **How wrong can a cable be?** It's taken to be within 3 m plus 2% of its reading. Someone who knows the crawlers should confirm that.
 - **Can crews be trusted to name the end?** It's taken that they can't. A tunnel with even joints and no side pipes looks the same from both, so all its reports warn of `end_unconfirmed`, and call fewer cracks gone.
+- **Should the worker overrule a crew that plainly named the wrong end?** It doesn't. The report warns and follows the named end, so a crack that's worse shows as one new and one unseen. It could follow the other end when only that one fits.
+- **Should a severe crack be alerted if its line has a bad field,** such as `"clock":0` or a note that isn't UTF-8? It isn't. The line is logged and skipped. An alert could hold the raw line instead.
+- **How long can a line be?** There's no limit, and a line takes twice its size in memory. A 2 GB upload with no line ending takes 4 GB, and holds up alerts for about 8 s. A limit would skip such a line, along with any observations in it.
+- **Should saved reports be made again when the rules change?** They aren't, since that would fetch every tunnel from the archive ahead of new runs. So one with no `survey_sha256` may hold a wrong `gone`. Delete those and restart the worker.
 - **Who files a new survey in the archive?** Not this worker, which only reads from it.
 
 ## Rules that must always hold
@@ -25,7 +29,7 @@
 - A run's new observations are saved, and so reported, only once their alerts are. Until then they wait in the inbox.
 - An alert that's deleted is raised again if its upload is read again, as it is at each start.
 - Both versions of a disputed observation are kept, reported and, if severe, alerted.
-- Between two matched landmarks, a difference of up to 10 cm plus 2% is taken for stretch, and spread evenly. A larger one is a slip, and a crack is then measured from the nearer landmark. Past the last match, stretch isn't corrected.
+- Between two matched landmarks, a difference of up to 10 cm plus 2% is taken for stretch, and spread evenly. A larger one is a slip, and a crack is then measured from the nearer landmark. Past the last match, stretch isn't corrected, so a crack far beyond it may be matched to its neighbour. A new crack near an end may be placed just outside the tunnel.
 - Two cracks match if they're within 30 cm once aligned, and within an hour on the clock face. Where the cable slipped or there's no landmark ahead, the distance allowed is wider. The most alike are matched first, and a sighting is only compared with the 64 nearest old cracks on each side.
 - An old crack with no match is unseen, and not gone, if any crack was seen on the same part of the wall within the cable's error of it, going by either the alignment or the cable's own reading.
 - A run is poorly aligned if under half of its joints or of its side pipes were matched, or if it reported a far manhole that wasn't. It also is if its matched joints and side pipes number under half of the known ones that it passed with a clear view.

@@ -15,7 +15,7 @@ In the demo, a crew goes in at the downstream end, slips 85 cm, uploads in two o
 Without `--once` it keeps watching the inbox. It can be killed at any time, and carries on when it's started again. `--help` lists the options. It exits with 1 if `--once` left work undone, and with 2 if it can't start.
 
 ## Uploads
-Crews put `.jsonl` files in the inbox, with one observation on each line. Files may grow, break off, repeat each other and come in any order. A line that broke off can be sent again, onto the same file or in another. The worker never changes them, so delete them once their runs are reported.
+Crews put `.jsonl` files in the inbox, with one observation on each line. Files may grow, break off, repeat each other and come in any order. A line that broke off can be sent again, onto the same file or in another. The worker never changes them, so delete them once their runs' reports count all of their `observations`.
 
     {"tunnel":"fleet-12","date":"2027-01-07","run":"a1","entry":"downstream","seq":6,"cm":1790,"type":"crack","grade":4,"clock":12}
 
@@ -56,10 +56,10 @@ Its warnings are `incomplete` if part of the run is missing, `disputed` if two d
 ## What's proved
 These are about the report that's worked out from a survey and an earlier one, before it's written as JSON.
 - A crack is called gone only in a stretch that the report lists as covered.
-- All through those stretches, the crawler's view and its upload were unbroken, between two matched landmarks or the entry and one, and no two known landmarks in a row went unmatched. So a run that saw no landmarks covers nothing, in a tunnel with two or more joints or side pipes.
+- All through those stretches, the upload was unbroken and told of no break in the crawler's view, between two matched landmarks or the entry and one, and no two known landmarks in a row went unmatched. So a run that saw no landmarks covers nothing, in a tunnel with two or more joints or side pipes.
 - The crawler really did pass through those stretches, even if the landmarks were matched wrongly.
 - A crack that the crawler saw, within an hour of its old clock position, is never called gone, even if the landmarks or the cracks were matched wrongly.
-- Those last two assume that the cable is right to within 3 m plus 2%, and that the crew named the right end. If the report warns of `end_unconfirmed`, they hold for either end. A tunnel whose landmarks are the same from both ends never has anything covered without that warning.
+- Those last two assume that the cable is right to within 3 m plus 2% of the archive's distances, that a `manhole` that close to the far end is the far one, and that the crew named the right end. If the report warns of `end_unconfirmed`, they hold for either end. A tunnel whose landmarks are the same from both ends never has anything covered without that warning.
 - Nothing is covered or gone in a report that's `disputed` or `poorly_aligned`, or that has no earlier survey to compare with. A report is `disputed` just when two observations have the same `seq`.
 - Landmarks are matched in the order of both the run and the tunnel, and only to known ones of their own kind.
 - Every old crack is in the report just once, and so is every crack that the crawler saw, with its `seq` and grade. A finding has at most one of each, so no crack is matched twice.
@@ -68,14 +68,15 @@ These are about the report that's worked out from a survey and an earlier one, b
 And of the rest of the worker:
 - Merging observations into a survey loses none, makes up none and keeps none twice.
 - The job that raises alerts never uses the network. When it has dealt with an observation, a crack of grade 4 or 5 has had an alert saved or found, and nothing else has.
-- Observations are added to a saved survey only after each has been dealt with in that way. So an upload that's been reported on is owed no alert.
+- Observations are added to a saved survey only after each has been dealt with in that way.
 - An answer from the archive is used only if it's of the right tunnel and an earlier day. That's checked on every call.
 
 ## What's only tested
-- That the matches are the right ones, from either end, and where a new crack is placed. In simulated tunnels with side pipes, two slips and no interruptions, over 99% of the cracks that remain get the right status, and about 73% of mended ones are called gone. Nearly all the rest of those stay unseen. None that remains was called gone, even with interruptions, a camera that silently misses two or more joints, no side pipes or the wrong end named.
-- That naming the wrong end gets a warning in other tunnels. It did in every simulated run, but a side pipe that matches only from the wrong end would get past it. With the wrong end named, a crack that's worse may be listed as one new and one unseen.
+- That the matches are the right ones, from either end, and where a new crack is placed. In simulated tunnels with side pipes, two slips and no interruptions, over 99% of the cracks that remain get the right status, and about 73% of mended ones are called gone. Nearly all the rest of those stay unseen. None that remains was called gone, even with interruptions, no side pipes or the wrong end named. With few landmarks or none, a whole run on a cable that only stretches finds each crack again.
+- That a camera which fails without saying so is noticed. It is if it misses two joints, or three where the cable falls behind at the same time. A crack in a shorter outage can be called gone.
+- That naming the wrong end gets a warning in other tunnels. It did in every simulated run, even with a new side pipe. Two side pipes that mislead, such as a new one and an overlooked one, could get past it. With the wrong end named, a crack that's worse may be listed as one new and one unseen.
 - Which runs are `poorly_aligned` or `incomplete`, that anything is ever covered or gone at all, and the order of the findings after the worse ones.
 - Reading uploads, including lines that break off and are sent again onto the same file.
 - What an alert says, that different cracks get different alerts, and that they go out promptly while the archive is stuck.
-- Saving surveys and reports, crews uploading at once, and recovery from kills, power cuts, disk errors and a failing archive.
-- Size. A 100 km tunnel and 300 short ones take about 3 s together, and alerts take about 0.2 s meanwhile.
+- Saving surveys and reports, that a report is of its survey's latest version, crews uploading at once, and recovery from kills, power cuts, disk errors and a failing archive.
+- Size. A 100 km tunnel and 300 short ones take about 3 s together, and alerts take about 0.2 s meanwhile. Uploads are read one at a time, so one with 2 million lines or 10,000 severe cracks holds up other crews' alerts for about 4 s.
