@@ -1,6 +1,6 @@
 // These tests run the real main on a simulated machine.
 import codec
-import json
+import json { Json }
 import sha256
 import tasks
 import ./observations
@@ -124,6 +124,92 @@ test "an alert that can't be saved is tried again" {
     expect names_in("alerts").is_empty()
     set_disk_fault(:ok)
     expect becomes_true(6s, () => names_in("alerts").size == 1)
+  })
+}
+
+// ## Alerts for cracks that can't be read
+
+data Unreadable is Json { upload: Text, line: Text, reason: Text }
+
+fn unreadable_alerts() -> List<Unreadable> {
+  names_in("alerts")
+    .filter_map(name => json.try_decode<Unreadable>(read_file("out/alerts/{name}.json") else ""))
+    .sorted_by(alert => alert.line)
+}
+
+const a1 = `{"tunnel":"fleet-12","date":"2027-01-07","run":"a1","entry":"upstream",`
+const bad_clock = a1 + `"seq":1,"cm":240,"type":"crack","grade":5,"clock":0}`
+
+// Returns the log. Lines that can't be read don't change the exit code, or make a survey.
+fn upload_unreadable(name: Str, contents: [u8]) -> Text {
+  write_file("in/{name}", contents)
+  result = run_command("{worker()} --once")
+  expect result.exit_code == 0 and result.stdout == "" and result.stderr.contains(name)
+  expect names_in("surveys").is_empty() and names_in("reports").is_empty()
+  result.stderr
+}
+
+test "a severe crack with a bad field gets one alert, however often it comes" {
+  with_machine(() => {
+    log = upload_unreadable("a.jsonl", bad_clock + each("\n", "\r\n", ""))
+    expect log.lines().count(text => text.starts_with("SEVERE")) == 1
+    [alert] = unreadable_alerts() else panic("there isn't just one alert")
+    expect alert.upload == "a.jsonl" and alert.line == bad_clock and alert.reason.contains("clock")
+
+    expect not upload_unreadable("b.jsonl", "{bad_clock}\n{bad_clock}\n").contains("SEVERE")
+    expect unreadable_alerts() == [alert] and names_in("alerts").size == 1
+  })
+}
+
+test "so does one whose note isn't UTF-8, and another byte there makes another alert" {
+  with_machine(() => {
+    start = bad_clock.replace(`"clock":0}`, `"clock":12,"note":"`)
+    _ = upload_unreadable("a.jsonl", concat([start, [0xB0], "\"}\n"]))
+    expect unreadable_alerts().map(alert => alert.line) == [start + "\u{FFFD}\"}"]
+
+    _ = upload_unreadable("b.jsonl", concat([start, [0xB1], "\"}\n"]))
+    expect names_in("alerts").size == 2
+  })
+}
+
+test "so does one inside a broken line, and one whose grade isn't a number" {
+  with_machine(() => {
+    first = a1 + `"seq":1,"cm":10.5,"type":"crack","grade":4}`
+    second = a1 + `"seq":2,"cm":300,"type":"crack","grade":"4"}`
+    broken = `{"tunnel":"fleet-12","date":"2027-01-07",`
+    expect upload_unreadable("a.jsonl", "{broken}{first}\n{second}\n").count("SEVERE") == 2
+    expect unreadable_alerts().map(alert => alert.line) == [first, second]
+  })
+}
+
+test "a mild crack, a side pipe and a crack that breaks off get none" {
+  with_machine(() => {
+    lines = [
+      a1 + `"seq":1,"cm":240,"type":"crack","grade":3,"clock":0}`,
+      a1 + `"seq":2,"cm":300,"type":"side_pipe","grade":5,"clock":0}`,
+      a1 + `"seq":3,"cm":400,"type":"crack","grade":5`,
+    ]
+    expect not upload_unreadable("a.jsonl", lines.join("\n")).contains("SEVERE")
+    expect names_in("alerts").is_empty()
+  })
+}
+
+test "one with no grade gets an alert, and its tunnel's name can't choose the file" {
+  with_machine(() => {
+    text = a1.replace("fleet-12", "../TQ3180/1201") + `"seq":1,"cm":240,"type":"crack"}`
+    expect upload_unreadable("a.jsonl", "{text}\n").contains("SEVERE")
+    expect unreadable_alerts().map(alert => alert.line) == [text]
+    expect main_host().edit_disk(disk => disk.files.keys()).sorted()
+      == ["in/a.jsonl", "in/film.mp4", "out/alerts/{names_in("alerts")[0]}.json"]
+  })
+}
+
+test "a line that's corrected gets its ordinary alert too" {
+  with_machine(() => {
+    _ = upload_unreadable("a.jsonl", bad_clock)
+    write_file("in/a.jsonl", bad_clock.replace(`"clock":0`, `"clock":12`))
+    expect run_command("{worker()} --once").exit_code == 0
+    expect names_in("alerts").size == 2 and unreadable_alerts().size == 1
   })
 }
 
