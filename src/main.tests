@@ -213,6 +213,87 @@ test "a line that's corrected gets its ordinary alert too" {
   })
 }
 
+// Each of these is some members of an object.
+table Kind  | members: Str                     | is_crack: Bool {
+  crack     | `"type":"crack",`                | true
+  escaped   | `"type" : "cr\u0061ck",`         | true
+  both      | `"type":"crack","type":"joint",` | true
+  side_pipe | `"type":"side_pipe",`            | false
+  nested    | `"was":{"type":"crack"},`        | false
+}
+
+table Graded | members: Str           | is_mild: Bool {
+  one        | `"grade":1,`           | true
+  two        | `"grade":2.0,`         | true
+  three      | `"grade":30e-1,`       | true
+  mild_twice | `"grade":2,"grade":3,` | true
+  four       | `"grade":4,`           | false
+  five       | `"grade":5,`           | false
+  zero       | `"grade":0,`           | false
+  huge       | `"grade":1e999,`       | false
+  between    | `"grade":2.5,`         | false
+  quoted     | `"grade":"2",`         | false
+  null       | `"grade":null,`        | false
+  missing    | ""                     | false
+  mixed      | `"grade":5,"grade":2,` | false
+  nested     | `"old":{"grade":2},`   | false
+}
+
+// The `~` stands for a byte that isn't UTF-8.
+table Flaw   | members: Str {
+  sound      | `"cm":90`
+  fraction   | `"cm":10.5`
+  missing    | `"note":"} {"`
+  repeated   | `"cm":90,"cm":91`
+  bad_clock  | `"cm":90,"clock":13`
+  bad_note   | `"cm":90,"note":"20~C"`
+  stray_byte | `"cm":9~0`
+  raw_tab    | "\"cm\":90,\"note\":\"\t\""
+  nan        | `"cm":NaN`
+  comma      | `"cm":90,`
+}
+
+// What's sent before and after an object's members.
+table Framing | before: Str     | after: Str   | is_whole: Bool {
+  alone       | "\{"            | "}\n"        | true
+  padded      | " \{"           | "} \r\n"     | true
+  resent      | `{"tun{`        | "}\n"        | true
+  run_on      | "\{"            | "}\{\"tun\n" | true
+  broken_off  | "\{"            | "\n"         | false
+  quoted      | `{"replaces":{` | "}}\n"       | false
+}
+
+test "whatever else is wrong with a whole crack, it has an alert just if it may be severe" (
+  sent: List<(Kind, Graded, Flaw, Framing)>,
+) {
+  var text = "", owed = List<Int>()
+  for at, (kind, grade, flaw, framing) in sent {
+    members = "{a1[1..]}\"seq\":{at + 1},{kind.members}{grade.members}{flaw.members}"
+    text.add(framing.before + members + framing.after)
+    if framing.is_whole and kind.is_crack and not grade.is_mild { owed.push(at + 1) }
+  }
+
+  with_machine(() => {
+    write_file("in/a.jsonl", text.bytes.map(byte => if byte == '~' { u8(0xB0) } else { byte }))
+    expect run_command("{worker()} --once").exit_code == 0
+    alerted = names_in("alerts").filter_map(name => {
+      alert = (try read_file("out/alerts/{name}.json")).replace("\\", "")
+      (try alert.cut_text(`"seq":`).1).cut(',').0.to_int()
+    })
+
+    expect alerted.sorted() == owed
+  })
+}
+
+test "a whole line gets its alert however deep it is" {
+  with_machine(() => {
+    deep = `{"a":`.repeat(200) + "1" + "}".repeat(200)
+    text = bad_clock.replace(`"clock"`, "\"camera\":{deep},\"clock\"")
+    _ = upload_unreadable("a.jsonl", "\n{each("", " ", "\u{FEFF}")}{text}\n")
+    expect unreadable_alerts().map(alert => alert.line) == [text]
+  })
+}
+
 // ## Assembly
 
 fn label(run: Str) -> Text { "fleet.2027-01-07.{run}.upstream" }
@@ -549,6 +630,33 @@ test "whatever fails, a severe crack that has reached a survey has had its alert
     write_file("in/a.jsonl", whole_run("a").join(""))
     _ = simulate(() => run_command("{worker()} --once --archive-timeout 10s"))
     expect saved("a").is_empty() or names_in("alerts").size == 1
+  })
+}
+
+// A whole run, and a severe crack that can't be read.
+fn run_with_bad_line() -> Text {
+  whole_run("a").join("").replace(`"grade":4`, `"grade":3`) + bad_clock
+}
+
+test "the alert for a line that can't be read holds back its upload's report too" {
+  with_machine(() => {
+    _ = start_command(worker())
+    wait(1s)
+    main_host().edit_disk(disk => disk.denied.push("out/alerts"))
+    write_file("in/a.jsonl", run_with_bad_line())
+    wait(1m)
+    delete_upload_if_reported("a")
+    main_host().edit_disk(disk => disk.denied.clear())
+    wait(1m)
+    expect names_in("alerts").size == 1 and verdict("a") == "c1 worse, c2 gone"
+  })
+}
+
+test "whatever fails, that alert comes before the survey, and before an exit code of 0" {
+  with_machine(() => {
+    write_file("in/a.jsonl", run_with_bad_line())
+    result = simulate(() => run_command("{worker()} --once --archive-timeout 10s"))
+    expect (saved("a").is_empty() and result.exit_code != 0) or names_in("alerts").size == 1
   })
 }
 
