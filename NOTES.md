@@ -7,7 +7,7 @@
 - **How wrong can a cable be?** It's taken to be within 3 m plus 2% of its reading. Someone who knows the crawlers should confirm that.
 - **Can crews be trusted to name the end?** It's taken that they can't. A tunnel with even joints and no side pipes looks the same from both, so all its reports warn of `end_unconfirmed`, and call fewer cracks gone.
 - **Should the worker overrule a crew that plainly named the wrong end?** It doesn't. The report warns and follows the named end, so a crack that's worse shows as one new and one unseen. It could follow the other end when only that one fits.
-- **Should a severe crack be alerted if its line has a bad field,** such as `"clock":0` or a note that isn't UTF-8? It isn't. The line is logged and skipped. An alert could hold the raw line instead.
+- **Is a line whole if it isn't quite JSON?** It's taken to be if it's JSON but for stray bytes, NaN, Infinity, comments or trailing commas. One with worse syntax, such as a missing quote, can't be told from one that broke off, and gets no alert.
 - **How long can a line be?** There's no limit, and a line takes twice its size in memory. A 2 GB upload with no line ending takes 4 GB, and holds up alerts for about 8 s. A limit would skip such a line, along with any observations in it.
 - **Should saved reports be made again when the rules change?** They aren't, since that would fetch every tunnel from the archive ahead of new runs. So one with no `survey_sha256` may hold a wrong `gone`. Delete those and restart the worker.
 - **Who files a new survey in the archive?** Not this worker, which only reads from it.
@@ -16,17 +16,18 @@
 1. A defect is never called gone in a stretch that the crawler didn't cover.
 2. Landmarks are matched in order.
 3. Each old defect matches at most one new one, and each new one at most one old one.
-4. A severe finding never waits for the archive.
+4. A whole line about a crack that may be severe gets an alert, whatever else is wrong with it, and never waits for the archive.
 5. No observation is lost or counted twice, however uploads are cut, repeated or reordered, and whenever the worker is stopped.
 6. Every defect, old or new, is in the report, and the worsening ones come first.
 
 ## Other rules
 - A tunnel's or a run's name is 1 to 64 letters, digits, hyphens or underscores. Distances and `seq` go up to a billion, and a reading may be negative.
 - The inbox is polled five times a second. Subfolders and links in it are ignored.
-- A line that can't be read is skipped, even if it was meant as a severe crack. That's logged once its file has been still for 5 s, and doesn't change the exit code.
-- Any whole observations inside such a line are still taken, as when a line breaks off and is sent again onto the same file. The line is logged all the same. One that's followed by a comma or a closing bracket is part of something else and isn't taken, and nor is one whose own objects are over 16 deep.
+- A line that can't be read stays out of the survey. That's logged once its file has been still for 5 s, and doesn't change the exit code.
+- Any whole observations inside such a line are still taken, and any whole cracks that may be severe are alerted, as when a line breaks off and is sent again onto the same file. The line is logged all the same. One that's followed by a comma or a closing bracket is part of something else and isn't taken, and nor is one whose own objects are over 16 deep.
+- A crack that can't be read is mild only if every `grade` that it has is exactly 1, 2 or 3, however that number is written. It's a crack if any `type` says so. Two such texts are the same only if their bytes are, even ones that aren't UTF-8.
 - An observation has to arrive in one piece at least once. Halves that are in different files aren't joined.
-- A run's new observations are saved, and so reported, only once their alerts are. Until then they wait in the inbox.
+- A run's new observations are saved, and so reported, only once their alerts are, and those for all of their upload's cracks that can't be read. Until then they wait in the inbox.
 - An alert that's deleted is raised again if its upload is read again, as it is at each start.
 - Both versions of a disputed observation are kept, reported and, if severe, alerted.
 - Between two matched landmarks, a difference of up to 10 cm plus 2% is taken for stretch, and spread evenly. A larger one is a slip, and a crack is then measured from the nearer landmark. Past the last match, stretch isn't corrected, so a crack far beyond it may be matched to its neighbour. A new crack near an end may be placed just outside the tunnel.

@@ -37,9 +37,11 @@ The first four fields name the run, and `entry` is the end that the crawler went
 ## What it writes
 | Folder | What it has |
 |-|-|
-| alerts/ | A file for each severe crack, placed by the crawler's own readings |
+| alerts/ | A file for each severe crack, placed by the crawler's own readings, and for each crack that can't be read and may be severe |
 | surveys/ | All that has arrived for each run |
 | reports/ | A report for each run. It's written when the run is complete or has been quiet for `--patience`, and again if its survey changes, which the worker tells by the report's `survey_sha256` |
+
+A whole JSON object whose `type` is `"crack"`, but which can't be read as an observation, gets an alert unless its `grade` is the number 1, 2 or 3. Its file is alerts/unreadable.HASH.json, with the `upload` that it first came in, its text as `line`, and the `reason`. It stays out of the survey, and a corrected line gets its ordinary alert too.
 
 A report lists the stretches that were surely covered, and then its findings in this order:
 

@@ -7,14 +7,18 @@ import ./inbox { Mode, Skipped, Upload }
 import ./observations { Observation, RunId }
 import ./outbox { Outbox }
 import ./surveys { Survey }
+import ./suspects { Suspect }
 
 pub fn run(uploads: Path, out: Outbox, mode: Mode) -> Bool {
   inbox.follow(uploads, mode, upload => take_in(upload, out))
 }
 
 fn take_in(upload: Upload, out: Outbox) -> Bool {
-  var runs = Map<RunId, List<Observation>>()
-  skipped = upload.each_observation((id, seen) => runs.get_or_insert(id, []).push(seen)) catch e {
+  var runs = Map<RunId, List<Observation>>(), unreadable = List<Suspect>()
+  skipped = upload.each_arrival(arrival => match arrival {
+    :observation(id, seen) => runs.get_or_insert(id, []).push(seen)
+    :suspect(suspect) => unreadable.push(suspect)
+  }) catch e {
     Log.line("can't read {upload.name}: {e}")
     return false
   }
@@ -23,6 +27,27 @@ fn take_in(upload: Upload, out: Outbox) -> Bool {
   if upload.is_settled and skipped is some(lines) {
     Skipped { count, first_line, reason } = lines
     Log.line("{upload.name}: can't read {count} of its lines, such as line {first_line}: {reason}")
+  }
+
+  extend_surveys(runs, unreadable, upload, out)
+}
+
+fn extend_surveys(
+  runs: Map<RunId, List<Observation>>,
+  unreadable: [Suspect],
+  upload: Upload,
+  out: Outbox,
+) -> Bool {
+  // A line that can't be read may be of any run, so they all wait for its alert.
+  claim before extend_survey(_, _, _) {
+    every each in unreadable { alerts.raise(suspect: each) returned _ }
+  }
+
+  for suspect in unreadable {
+    alerts.raise(suspect, upload, out) catch e {
+      Log.line("can't add {upload.name} to the surveys until its alerts are saved: {e}")
+      return false
+    }
   }
 
   var is_done = true

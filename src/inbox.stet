@@ -6,6 +6,7 @@ import system
 import tasks
 import ./observations { Observation, RunId }
 import ./salvage
+import ./suspects { Suspect }
 
 const poll_interval = 200ms
 
@@ -21,8 +22,10 @@ pub type Upload { pub readonly name: Text, path: Path, pub readonly is_settled: 
 
 pub data Skipped { count: Int, first_line: Int, reason: Text }
 
-// Passes on each whole observation, and says which lines couldn't be read as they stand.
-pub fn Upload.each_observation(self, handle: fn(RunId, Observation) fails io.Error) -> Skipped? {
+pub type Arrival = observation(RunId, Observation) | suspect(Suspect)
+
+// Passes on each whole observation or suspect, and says which lines couldn't be read as they stand.
+pub fn Upload.each_arrival(self, handle: fn(Arrival) fails io.Error) -> Skipped? {
   var skipped: Skipped? = none, line_number = 0
   io.open(@path).each_line(line => {
     line_number += 1
@@ -35,26 +38,32 @@ pub fn Upload.each_observation(self, handle: fn(RunId, Observation) fails io.Err
         skipped = Skipped { count: 1, first_line: line_number, reason: "{e}" }
       }
 
-      return @each_salvaged(line, handle)
+      return @each_salvaged(salvage.trim(line), handle)
     }
 
-    handle(id, observation)
+    handle(:observation(id, observation))
   })
 
   skipped
 }
 
-fn Upload.each_salvaged(self, line: [u8], handle: fn(RunId, Observation) fails io.Error) {
+fn Upload.each_salvaged(self, line: [u8], handle: fn(Arrival) fails io.Error) {
   var at = 0
   while line[at..].find('{') is some(offset) {
     @let_others_run()
-    found = salvage.observation_at(line, at + offset) else {
-      at += offset + 1
+    start = at + offset
+    at = start + 1
+    object = salvage.object_at(line, start) else continue
+    (id, observation) = observations.parse_line(object) catch e {
+      if suspects.may_be_severe(object) {
+        handle(:suspect(Suspect { text: object, reason: e.public_message() }))
+      }
+
       continue
     }
 
-    handle(found.id, found.observation)
-    at = found.end
+    handle(:observation(id, observation))
+    at = start + object.size
   }
 }
 

@@ -6,7 +6,12 @@ with Fs, Disk, FileInfo, FileControl = FakeDisk.new()
 fn read_upload(contents: [u8]) -> (List<Int>, Skipped?) {
   io.save("./a.jsonl", contents)
   var numbers = List<Int>()
-  skipped = upload(".", "a.jsonl", true).each_observation((_, seen) => numbers.push(seen.seq))
+  skipped = upload(".", "a.jsonl", true).each_arrival(arrival => {
+    // No upload here has a whole crack with a bad field, wherever its lines break off.
+    :observation(_, seen) = arrival else panic("a broken line was taken for a whole one")
+    numbers.push(seen.seq)
+  })
+
   (numbers, skipped)
 }
 

@@ -1,24 +1,25 @@
-// Finds the whole observations in a line that can't be read as one. An upload that breaks off
+// Finds the whole objects in a line that can't be read as an observation. An upload that breaks off
 // leaves no line ending, so whatever is sent next onto that file joins the broken line.
-import ./observations { Observation, RunId }
 
 // This keeps the time in proportion to the line's length, however many braces it has.
 const max_depth = 16
 
 const blank = ascii_set(" \t\r")
 
-// `end` is the position just after the observation's text.
-pub data Salvaged { id: RunId, observation: Observation, end: Size }
+// A line without what may come before or after its JSON.
+pub fn trim(line: [u8]) -> [u8] { (line.strip_prefix("\u{FEFF}") else line).trim() }
 
-// Returns the observation that begins at `start`, if there's a whole one.
-pub fn observation_at(line: [u8], start: Size) -> Salvaged? {
-  end = try end_of_object(line, start)
+// Returns what may be a whole object that begins at `start` of a trimmed line.
+pub fn object_at(line: [u8], start: Size) -> [u8]? {
+  end = end_of_object(line, start) else {
+    // An object that has a line to itself may be of any depth.
+    return if start == 0 and line.ends_with("}") { line } else { none }
+  }
 
   // This one is a part of something else, and wasn't sent as a line.
   if line.get(line.skip(end, blank)) is some(',' | '}' | ']') { return none }
 
-  (id, observation) = observations.parse_line(line[start..end]) catch _ { return none }
-  Salvaged { id, observation, end }
+  line[start..end]
 }
 
 fn end_of_object(line: [u8], start: Size) -> Size? {
