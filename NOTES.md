@@ -16,7 +16,7 @@
 1. A defect is never called gone in a stretch that the crawler didn't cover.
 2. Landmarks are matched in order.
 3. Each old defect matches at most one new one, and each new one at most one old one.
-4. A whole line about a crack that may be severe gets an alert, whatever else is wrong with it, and never waits for the archive.
+4. A whole line about a crack that may be severe gets an alert, whatever else is wrong with it, and never waits for the archive or the log.
 5. No observation is lost or counted twice, however uploads are cut, repeated or reordered, and whenever the worker is stopped.
 6. Every defect, old or new, is in the report, and the worsening ones come first.
 

@@ -1,5 +1,5 @@
 # Sewer survey intake
-A worker that assembles camera crawlers' uploads into surveys, lines each one up with its tunnel's previous survey despite cable slips, and reports which cracks are worse, new, unseen or gone. A severe crack gets an alert as soon as its line arrives, whatever the archive is doing.
+A worker that assembles camera crawlers' uploads into surveys, lines each one up with its tunnel's previous survey despite cable slips, and reports which cracks are worse, new, unseen or gone. A severe crack gets an alert as soon as its line arrives, whatever the archive and the log are doing.
 
 ## Try it
     stet build
@@ -55,6 +55,11 @@ A report lists the stretches that were surely covered, and then its findings in 
 
 Its warnings are `incomplete` if part of the run is missing, `disputed` if two different observations have the same `seq`, `poorly_aligned` if too few landmarks matched, `end_unconfirmed` if they'd also fit a run from the other end, and `no_earlier_survey`. With `disputed`, `poorly_aligned` or `no_earlier_survey`, nothing is called gone. With `end_unconfirmed`, a crack is gone only if it's gone whichever end the crawler went in at.
 
+## The log
+The log goes to standard error, and no work waits for it to be read. If nothing could be written for 10 s and 1 MiB is waiting, further lines are dropped, and a line in their place says how many. Otherwise none is, however slow the reader. Lines that are waiting are lost if the worker is killed, and `--once` doesn't exit until they're written.
+
+A full log can still stop the worker, alerts included, in two cases. One is a message that Stet's runtime writes for itself, such as the report of a panic. The other is a standard error that can't be opened again without blocking, as may happen with another user's pipe or terminal. A log file on a disk that hangs can stop it too.
+
 ## What's proved
 These are about the report that's worked out from a survey and an earlier one, before it's written as JSON.
 - A crack is called gone only in a stretch that the report lists as covered.
@@ -79,6 +84,7 @@ And of the rest of the worker:
 - That naming the wrong end gets a warning in other tunnels. It did in every simulated run, even with a new side pipe. Two side pipes that mislead, such as a new one and an overlooked one, could get past it. With the wrong end named, a crack that's worse may be listed as one new and one unseen.
 - Which runs are `poorly_aligned` or `incomplete`, that anything is ever covered or gone at all, and the order of the findings after the worse ones.
 - Reading uploads, including lines that break off and are sent again onto the same file.
-- What an alert says, that different cracks get different alerts, and that they go out promptly while the archive is stuck.
+- What an alert says, that different cracks get different alerts, and that they go out promptly while the archive or the log is stuck.
+- That the log loses lines only while it's stuck, and counts them.
 - Saving surveys and reports, that a report is of its survey's latest version, crews uploading at once, and recovery from kills, power cuts, disk errors and a failing archive.
 - Size. A 100 km tunnel and 300 short ones take about 3 s together, and alerts take about 0.2 s meanwhile. Uploads are read one at a time, so one with 2 million lines or 10,000 severe cracks holds up other crews' alerts for about 4 s.

@@ -1,4 +1,5 @@
 // The archive of earlier surveys, which can take minutes to answer.
+import client
 import cores
 import error
 import json
@@ -21,6 +22,11 @@ pub fn Archive.survey_before(self, id: RunId) -> Baseline? {
   // Comparing with another tunnel, or with a later survey, would give nonsense.
   claim if succeeds and result is some(found) { found.tunnel == id.tunnel and found.date < id.date }
 
+  // The default provider logs each failure straight to standard error, and so can stop every job.
+  with Http = client.Sender {} { @fetch(id) }
+}
+
+fn Archive.fetch(self, id: RunId) -> Baseline? {
   request = web.Request { max_body: max_answer_bytes }
   response = @api.request("/tunnels/{id.tunnel}/previous?before={id.date}", request) catch e {
     if e.code == "404" { return none }

@@ -7,16 +7,14 @@ fn archive() -> Archive { Archive.at("http://archive.example", 1m) }
 
 test "it asks for the tunnel's last survey before the run" {
   var http = web.FakeHttp { replies: [web.reply(200, answer)] }
-  with Http = edit http {
-    expect archive().survey_before(run_id())?.date == date("2025-06-01")
-  }
+  with Http = edit http { expect archive().fetch(run_id())?.date == date("2025-06-01") }
 
   expect http.sent[0].url == "http://archive.example/tunnels/fleet/previous?before=2027-01-07"
 }
 
 test "a 404 means that there's no earlier survey" {
   with Http = web.FakeHttp { replies: [web.reply(404)] } {
-    expect archive().survey_before(run_id()) is none
+    expect archive().fetch(run_id()) is none
   }
 }
 
@@ -29,5 +27,5 @@ test "no other failure does, and nor does a wrong answer" {
     web.reply(200, answer.replace("fleet", "tyburn")),
     web.reply(200, answer.replace("2025-06-01", "2027-01-07")),
   )
-  with Http = web.FakeHttp { replies: [reply] } { expect archive().survey_before(run_id()) fails _ }
+  with Http = web.FakeHttp { replies: [reply] } { expect archive().fetch(run_id()) fails _ }
 }

@@ -1,7 +1,7 @@
 // sewer-intake --inbox FOLDER --out FOLDER --archive URL [--once]
 //
 // Three jobs run side by side: alerts, assembly and reporting. Only reporting calls the archive,
-// and neither of the others ever waits for it.
+// and neither of the others ever waits for it. None of them waits for the log.
 import cli
 import error
 import io
@@ -11,6 +11,7 @@ import ./alerts
 import ./archive { Archive }
 import ./assembly
 import ./backlog { Backlog, Schedule }
+import ./logbook { Logbook, Pending }
 import ./outbox { Outbox }
 import ./reporting { Reporter }
 
@@ -74,8 +75,19 @@ fn assemble_and_report(uploads: Path, reporter: Reporter) -> Bool {
   is_assembled and is_reported
 }
 
+fn run_with_logbook(options: Options) -> u8 {
+  code: u8 = with Log = logbook.Queued {} {
+    (if run(options) { 0 } else { 1 }) catch e { io.report(2, "sewer-intake: {e}") }
+  }
+
+  Logbook.close()
+  code
+}
+
 fn main() -> u8 {
   options = cli.read<Options>("sewer-intake") catch e { return cli.report(e) }
-  is_done = run(options) catch e { return io.report(2, "sewer-intake: {e}") }
-  if is_done { 0 } else { 1 }
+  with Logbook = Pending.new() {
+    (code, _) = tasks.all(() => run_with_logbook(options), () => logbook.write_out())
+    code
+  }
 }
