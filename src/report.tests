@@ -48,6 +48,10 @@ fn summary(report: Report) -> Text {
   report.findings.map(each => "{each.status.name} {each.id else "-"} {each.cm}").join(", ")
 }
 
+fn renumbered(seen: [Observation]) -> List<Observation> {
+  List.filled_by(seen.size, i => Observation { ..seen[i], seq: i + 1 })
+}
+
 test "the findings are the same from either end, with the worse one first" {
   survey = each(survey_of(downhill()), survey_of(uphill(), :downstream))
   report = compare(survey, earlier())
@@ -85,6 +89,64 @@ test "nor if a side pipe that's been put in since happens to fit the wrong end" 
   report = compare(survey_of(seen, :downstream), earlier())
   expect report.warnings == [:incomplete, :end_unconfirmed] and report.covered.is_empty()
   expect not summary(report).contains("gone")
+}
+
+fn lopsided_tunnel() -> Baseline {
+  Baseline {
+    ..earlier(),
+    length_cm: 3000,
+    joints: [500, 1000, 1500, 2000, 2500],
+    side_pipes: [KnownSidePipe { cm: 700, clock: 2 }, KnownSidePipe { cm: 1720, clock: 3 }],
+    cracks: [
+      KnownCrack { id: "A", cm: 240, grade: 2, clock: 3 },
+      KnownCrack { id: "B", cm: 1250, grade: 1, clock: 12 },
+    ],
+  }
+}
+
+// The crawler went in downstream.
+fn lopsided_run() -> List<Observation> {
+  [
+    joint(1, 500),
+    joint(2, 1000),
+    side_pipe(3, 1280, 9),
+    joint(4, 1500),
+    joint(5, 2000),
+    side_pipe(6, 2300, 10),
+    joint(7, 2500),
+    crack(8, 2760, 3, 9),
+    manhole(9, 3000),
+  ]
+}
+
+test "if only the other end fits, a worse crack is found from there, and nothing is covered" {
+  report = compare(survey_of(lopsided_run(), :upstream), lopsided_tunnel())
+  expect summary(report) == "worse A 240, unseen B 1250"
+  expect report.findings[0]
+    == Finding { status: :worse, cm: 240, clock: 3, id: "A", previous_grade: 2, seq: 8, grade: 3 }
+  expect report.warnings.map(each => each.name) == ["wrong_end"] and report.covered.is_empty()
+  expect report.survey.entry == :upstream and report.measured_from == :upstream
+}
+
+test "with the right end named, that run covers the tunnel" {
+  report = compare(survey_of(lopsided_run(), :downstream), lopsided_tunnel())
+  expect summary(report) == "worse A 240, gone B 1250" and report.warnings.is_empty()
+  expect report.covered == [Span { from_cm: 0, to_cm: 3000 }]
+}
+
+test "the crew's end stands if the run is disputed" {
+  report = compare(survey_of(lopsided_run() + [joint(1, 501)]), lopsided_tunnel())
+  expect report.warnings == [:disputed, :poorly_aligned]
+  expect summary(report) == "new - 2760, unseen A 240, unseen B 1250"
+}
+
+test "or if there are no side pipes to tell the ends apart" {
+  report = compare(
+    survey_of(renumbered(lopsided_run().filter(each => each.sight is not :side_pipe(_)))),
+    Baseline { ..lopsided_tunnel(), side_pipes: [] },
+  )
+  expect report.warnings == [:end_unconfirmed]
+  expect summary(report) == "new - 2760, unseen A 240, gone B 1250"
 }
 
 // With no side pipe, the tunnel looks the same from both ends.
@@ -158,7 +220,7 @@ test "even if a slip would explain the missing joints just as well" {
 fn downhill_with(sight: observations.Sight, cm: observations.Reading) -> List<Observation> {
   var seen = downhill()
   seen.insert(2, Observation { seq: 3, cm, sight })
-  List.filled_by(seen.size, i => Observation { ..seen[i], seq: i + 1 })
+  renumbered(seen)
 }
 
 test "nor just before its view came back, or just after the crew gave up" {
