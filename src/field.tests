@@ -3,7 +3,7 @@
 import random
 import ./baseline { Baseline, KnownCrack, KnownSidePipe }
 import ./observations { Crack, Entry, Observation, SidePipe, Sight }
-import ./report { Report, Status }
+import ./report { Finding, Report, Status }
 import ./samples { date, survey_of }
 
 // Something that's in the tunnel today, as seen from the upstream manhole.
@@ -183,7 +183,7 @@ test "even where a run's only joint matched from the wrong end, and not from the
 
 fn warns_of_wrong_end(seed: u64, is_bad_day: Bool, job: Job) -> Bool {
   (_, _, result) = survey_with(seed, is_bad_day, Job { ..job, names_wrong_end: true })
-  result.warnings.has(:poorly_aligned) or result.warnings.has(:end_unconfirmed)
+  doubts_its_end(result)
 }
 
 test "a report warns if the crew named the wrong end" (seed: u64, is_bad_day: Bool, job: Job) {
@@ -198,6 +198,34 @@ test "even on a bad day, in a tunnel with a side pipe that the archive doesn't k
 test "and where the camera silently missed a known side pipe as well" {
   job = Job { outage: :silent, has_new_side_pipe: true }
   expect warns_of_wrong_end(each(101_236, 101_547), true, job)
+}
+
+fn doubts_its_end(result: Report) -> Bool {
+  result.warnings.has(:poorly_aligned) or result.warnings.has(:end_unconfirmed)
+}
+
+// What a report says of each crack, if it can't say that any is gone.
+fn at_most_unseen(result: Report) -> Set<Finding> {
+  Set.of(result.findings.map(each => {
+    if each.status is :gone { Finding { ..each, status: :unseen } } else { each }
+  }))
+}
+
+test "if one end is sure, naming the other changes no crack's match or place" (
+  seed: u64,
+  is_bad_day: Bool,
+  job: Job,
+) {
+  (_, _, one) = survey_with(seed, is_bad_day, job)
+  (_, _, other) =
+    survey_with(seed, is_bad_day, Job { ..job, names_wrong_end: not job.names_wrong_end })
+  is_sure = one.warnings.all(warning => warning is :incomplete)
+  expect other.warnings.any(warning => warning.name == "wrong_end") == is_sure
+  if not is_sure { return }
+
+  expect Set.of(other.findings) == at_most_unseen(one)
+  expect other.covered.is_empty() and not doubts_its_end(other)
+  expect other.warnings.has(:incomplete) == one.warnings.has(:incomplete)
 }
 
 // What has really become of each old crack, beside what the report says.
@@ -226,6 +254,16 @@ test "despite slips, 99% of the cracks that remain are judged rightly, and 72% o
   (status, percent) = each((Status.worse, 99), (Status.no_worse, 99), (Status.gone, 72))
   expect 100 * all.count(both => both == (status, status))
     >= percent * all.count(((truth, _)) => truth == status)
+}
+
+test "with the wrong end named, 99% of the worse cracks are still called worse" {
+  var all = List<(Status, Status)>()
+  for seed in 0..300 {
+    all.append(verdicts(u64(seed), false, Job { names_wrong_end: true }))
+  }
+
+  expect 100 * all.count(both => both == (:worse, :worse))
+    >= 99 * all.count(((truth, _)) => truth == :worse)
 }
 
 type PerMille = Int where -19 <= it <= 19
