@@ -6,7 +6,6 @@
 - **What does "worsening defects first" mean?** It's taken as the order within a report. A crack that's worse but not severe gets no alert of its own.
 - **How wrong can a cable be?** It's taken to be within 3 m plus 2% of its reading. Someone who knows the crawlers should confirm that.
 - **Can crews be trusted to name the end?** It's taken that they can't. A tunnel with even joints and no side pipes looks the same from both, so all its reports warn of `end_unconfirmed`, and call fewer cracks gone.
-- **Should the worker overrule a crew that plainly named the wrong end?** It doesn't. The report warns and follows the named end, so a crack that's worse shows as one new and one unseen. It could follow the other end when only that one fits.
 - **Is a line whole if it isn't quite JSON?** It's taken to be if it's JSON but for stray bytes, NaN, Infinity, comments or trailing commas. One with worse syntax, such as a missing quote, can't be told from one that broke off, and gets no alert.
 - **How long can a line be?** There's no limit, and a line takes twice its size in memory. A 2 GB upload with no line ending takes 4 GB, and holds up alerts for about 8 s. A limit would skip such a line, along with any observations in it.
 - **Should saved reports be made again when the rules change?** They aren't, since that would fetch every tunnel from the archive ahead of new runs. So one with no `survey_sha256` may hold a wrong `gone`. Delete those and restart the worker.
@@ -37,7 +36,7 @@
 - A `manhole` is taken for the far one only if its reading is within the cable's error of the tunnel's length.
 - If a run carries on after `abandoned` or `manhole`, the way to its next observation isn't covered.
 - Where two or more known landmarks in a row weren't matched, or the cable ran past two joints that the crawler didn't report, the camera is taken to have failed. Nothing is covered between the matched ones on either side, or within the cable's error of their readings. That's so even if a new lining hid them, or it was only a slip of two pipes.
-- The end that the crew named is confirmed if two more side pipes match from it than from the other end, or if the joints that match number at least four more than twice the other end's. One more side pipe is enough if a crawler from the other end would have covered a known one that has no match. Otherwise the report warns of `end_unconfirmed`, and a stretch is covered, or a crack gone, only if it is from both ends. The other findings follow the named end.
+- The end that the crew named is confirmed if two more side pipes match from it than from the other end, or if the joints that match number at least four more than twice the other end's. One more side pipe is enough if a crawler from the other end would have covered a known one that has no match. Otherwise, unless the other end is confirmed and so the run is `wrong_end`, the report warns of `end_unconfirmed`, and a stretch is covered, or a crack gone, only if it is from both ends. The other findings follow the named end.
 - A crack is new if the previous survey doesn't list it, whatever that survey covered.
 - Within a status, findings are in order of grade, highest first, and then of distance.
 - With no earlier survey, a report's distances are the cable's, from the end that `measured_from` names. A wrong `--archive` that answers 404 gives such reports too. To have a report made again, delete it and restart the worker.

@@ -53,7 +53,7 @@ A report lists the stretches that were surely covered, and then its findings in 
 | `gone` | An old crack wasn't found in a stretch that was covered |
 | `no_worse` | It matches an old crack, and has the same grade or a lower one |
 
-Its warnings are `incomplete` if part of the run is missing, `disputed` if two different observations have the same `seq`, `poorly_aligned` if too few landmarks matched, `end_unconfirmed` if they'd also fit a run from the other end, and `no_earlier_survey`. With `disputed`, `poorly_aligned` or `no_earlier_survey`, nothing is called gone. With `end_unconfirmed`, a crack is gone only if it's gone whichever end the crawler went in at.
+Its warnings are `incomplete` if part of the run is missing, `disputed` if two different observations have the same `seq`, `poorly_aligned` if too few landmarks matched, `end_unconfirmed` if they'd also fit a run from the other end, `wrong_end` in place of those two if a run from the other end would get neither and isn't disputed, and `no_earlier_survey`. With `disputed`, `poorly_aligned`, `wrong_end` or `no_earlier_survey`, nothing is covered or gone. With `end_unconfirmed`, a crack is gone only if it's gone whichever end the crawler went in at. With `wrong_end`, cracks are matched and placed from the other end, but file names, alerts and the report's `survey` keep the end that the crew named.
 
 ## The log
 The log goes to standard error, and no work waits for it to be read. If nothing could be written for 10 s and 1 MiB is waiting, further lines are dropped, and a line in their place says how many. Otherwise none is, however slow the reader. Lines that are waiting are lost if the worker is killed, and `--once` doesn't exit until they're written.
@@ -67,7 +67,7 @@ These are about the report that's worked out from a survey and an earlier one, b
 - The crawler really did pass through those stretches, even if the landmarks were matched wrongly.
 - A crack that the crawler saw, within an hour of its old clock position, is never called gone, even if the landmarks or the cracks were matched wrongly.
 - Those last two assume that the cable is right to within 3 m plus 2% of the archive's distances, that a `manhole` that close to the far end is the far one, and that the crew named the right end. If the report warns of `end_unconfirmed`, they hold for either end. A tunnel whose landmarks are the same from both ends never has anything covered without that warning.
-- Nothing is covered or gone in a report that's `disputed` or `poorly_aligned`, or that has no earlier survey to compare with. A report is `disputed` just when two observations have the same `seq`.
+- Nothing is covered or gone in a report that's `disputed`, `poorly_aligned` or `wrong_end`, or that has no earlier survey to compare with. A report is `disputed` just when two observations have the same `seq`.
 - Landmarks are matched in the order of both the run and the tunnel, and only to known ones of their own kind.
 - Every old crack is in the report just once, and so is every crack that the crawler saw, with its `seq` and grade. A finding has at most one of each, so no crack is matched twice.
 - A finding is called worse just when its grade is above its previous one, and those findings come first.
@@ -81,8 +81,9 @@ And of the rest of the worker:
 ## What's only tested
 - That the matches are the right ones, from either end, and where a new crack is placed. In simulated tunnels with side pipes, two slips and no interruptions, over 99% of the cracks that remain get the right status, and about 73% of mended ones are called gone. Nearly all the rest of those stay unseen. None that remains was called gone, even with interruptions, no side pipes or the wrong end named. With few landmarks or none, a whole run on a cable that only stretches finds each crack again.
 - That a camera which fails without saying so is noticed. It is if it misses two joints, or three where the cable falls behind at the same time. A crack in a shorter outage can be called gone.
-- That naming the wrong end gets a warning in other tunnels. It did in every simulated run, even with a new side pipe. Two side pipes that mislead, such as a new one and an overlooked one, could get past it. With the wrong end named, a crack that's worse may be listed as one new and one unseen.
-- Which runs are `poorly_aligned` or `incomplete`, that anything is ever covered or gone at all, and the order of the findings after the worse ones.
+- That naming the wrong end gets a warning in other tunnels. It did in every simulated run, even with a new side pipe. Two side pipes that mislead, such as a new one and an overlooked one, could get past it.
+- That a `wrong_end` report matches and places its cracks as it would with the other end named. In the simulated tunnels with side pipes, over 99% of worse cracks are then called worse. Where neither end is sure, one may still be listed as one new and one unseen.
+- Which runs are `poorly_aligned`, `wrong_end` or `incomplete`, that anything is ever covered or gone at all, and the order of the findings after the worse ones.
 - Reading uploads, including lines that break off and are sent again onto the same file.
 - What an alert says, that different cracks get different alerts, and that they go out promptly while the archive or the log is stuck.
 - That the log loses lines only while it's stuck, and counts them.

@@ -183,7 +183,7 @@ test "even where a run's only joint matched from the wrong end, and not from the
 
 fn warns_of_wrong_end(seed: u64, is_bad_day: Bool, job: Job) -> Bool {
   (_, _, result) = survey_with(seed, is_bad_day, Job { ..job, names_wrong_end: true })
-  doubts_its_end(result)
+  doubts_its_end(result) or result.warnings.has(:wrong_end)
 }
 
 test "a report warns if the crew named the wrong end" (seed: u64, is_bad_day: Bool, job: Job) {
@@ -220,7 +220,7 @@ test "if one end is sure, naming the other changes no crack's match or place" (
   (_, _, other) =
     survey_with(seed, is_bad_day, Job { ..job, names_wrong_end: not job.names_wrong_end })
   is_sure = one.warnings.all(warning => warning is :incomplete)
-  expect other.warnings.any(warning => warning.name == "wrong_end") == is_sure
+  expect other.warnings.has(:wrong_end) == is_sure
   if not is_sure { return }
 
   expect Set.of(other.findings) == at_most_unseen(one)

@@ -426,6 +426,20 @@ test "a run that goes quiet is reported as it stands, and again when the rest ar
   })
 }
 
+test "the files of a run keep the end that its crew named, even if that's the wrong one" {
+  with_machine(() => {
+    write_file("in/a.jsonl", whole_run("a").join("").replace("upstream", "downstream"))
+    result = run_command("{worker()} --once")
+    expect result.stderr.contains("1 worse, 0 new, 1 unseen, 0 gone, 0 no_worse, wrong_end\n")
+
+    named = "fleet.2027-01-07.a.downstream"
+    expect names_in("alerts") == ["{named}.seq1.cm205.grade4"]
+    expect names_in("surveys") == [named] and names_in("reports") == [named]
+    expect json.decode<Report>(read_file("out/reports/{named}.json") else "").survey.label()
+      == named
+  })
+}
+
 test "a tunnel that the archive doesn't know gets a first report" {
   with_machine(() => {
     write_file("in/a.jsonl", whole_run("a").join("").replace("fleet", "tyburn"))

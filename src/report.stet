@@ -5,7 +5,7 @@ import ./anchors
 import ./baseline { Baseline, KnownCrack, turn_clock }
 import ./observations { Entry, Grade, Hour, Observation, RunId }
 import ./pairing { Sighting, SightingKey }
-import ./routes { Route }
+import ./routes { Route, fit_from }
 import ./spans { Span }
 import ./surveys { Survey }
 
@@ -28,7 +28,13 @@ pub data Finding {
   grade: Grade? = none,
 }
 
-pub type Warning = incomplete | disputed | poorly_aligned | end_unconfirmed | no_earlier_survey
+pub type Warning =
+  | incomplete
+  | disputed
+  | poorly_aligned
+  | end_unconfirmed
+  | wrong_end
+  | no_earlier_survey
 
 pub data Report is Json {
   survey: RunId,
@@ -83,17 +89,25 @@ pub fn compare(survey: Survey, earlier: Baseline) -> Report {
   }
 
   // Nothing is covered, and so nothing is gone, if the run can't be trusted.
-  claim if result.warnings.has(:disputed) or result.warnings.has(:poorly_aligned) {
+  claim if result.warnings.has(:disputed)
+      or result.warnings.has(:poorly_aligned)
+      or result.warnings.has(:wrong_end) {
     result.covered.is_empty() and every finding in result.findings { finding.status is not :gone }
   }
 
   // The warnings that those claims depend on are given just when they should be.
   claim result.warnings.has(:disputed) == survey.has_rival_observations()
+  claim result.warnings.has(:wrong_end)
+    == (not survey.has_rival_observations()
+      and fit_from(survey.id.entry, survey.observations, earlier) is not :sure
+      and fit_from(survey.id.entry.opposite(), survey.observations, earlier) is :sure)
   claim result.warnings.has(:poorly_aligned)
-    != named_route(survey, earlier).is_convincing(survey.observations, earlier)
-  claim result.covered.is_empty()
-    or result.warnings.has(:end_unconfirmed)
-      == (named_route(survey, earlier).rival(survey.observations, earlier) is not none)
+    == (not result.warnings.has(:wrong_end)
+      and fit_from(survey.id.entry, survey.observations, earlier) is :poor)
+  claim result.warnings.has(:end_unconfirmed)
+    == (not result.warnings.has(:wrong_end)
+      and not result.warnings.has(:disputed)
+      and fit_from(survey.id.entry, survey.observations, earlier) is :either_end)
   claim result.survey == survey.id
 
   // Every crack, old or new, is in just one finding, and a finding has at most one of each. So no
@@ -109,28 +123,38 @@ pub fn compare(survey: Survey, earlier: Baseline) -> Report {
   }
 
   seen = survey.observations
-  named = named_route(survey, earlier)
+  named = Route.from(survey.id.entry, seen, earlier)
+  other = Route.from(survey.id.entry.opposite(), seen, earlier)
+  fit = named.fit(other, seen, earlier)
 
   var warnings = warnings_about(survey)
-  if not named.is_convincing(seen, earlier) { warnings.push(:poorly_aligned) }
-  is_trusted = not warnings.has(:disputed) and not warnings.has(:poorly_aligned)
+  is_disputed = warnings.has(:disputed)
+  is_wrong_end = not is_disputed and fit is not :sure and other.fit(named, seen, earlier) is :sure
+  if is_wrong_end {
+    warnings.push(:wrong_end)
+  } else if fit is :poor {
+    warnings.push(:poorly_aligned)
+  }
+
+  is_trusted = not is_disputed and not is_wrong_end and fit is not :poor
+  var covered: List<Span> = if is_trusted { named.covered(seen, earlier) } else { [] }
 
   // If the crawler could have come from either end, a crack has to be gone on both readings.
-  rival = if is_trusted { named.rival(seen, earlier) } else { none }
-  var covered: List<Span> = if is_trusted { named.covered(seen, earlier) } else { [] }
-  if rival is some(other) {
+  is_unconfirmed = is_trusted and fit is :either_end
+  if is_unconfirmed {
     warnings.push(:end_unconfirmed)
     covered = spans.common(covered, other.covered(seen, earlier))
   }
 
-  possible: List<Route> = if rival is some(other) { [named, other] } else { [named] }
-  findings = with_gone(findings_on(named, earlier), covered, possible, earlier)
+  possible: List<Route> = if is_unconfirmed { [named, other] } else { [named] }
+  followed = if is_wrong_end { other } else { named }
+  findings = with_gone(findings_on(followed, earlier), covered, possible, earlier)
 
   // Only a long search finds the proof without this step.
   prove every finding in findings {
     if finding.status is :gone {
       routes.saw_nothing_like(finding.cm, finding.clock, survey.id.entry, seen, earlier)
-        and if rival is some(other) {
+        and if is_unconfirmed {
           routes.saw_nothing_like(finding.cm, finding.clock, other.entry, seen, earlier)
         }
     }
@@ -145,10 +169,6 @@ pub fn compare(survey: Survey, earlier: Baseline) -> Report {
     covered,
     findings: by_priority(findings),
   }
-}
-
-fn named_route(survey: Survey, earlier: Baseline) -> Route {
-  Route.from(survey.id.entry, survey.observations, earlier)
 }
 
 // Changes an unseen crack to gone if it was covered, and nothing like it was seen on any route.

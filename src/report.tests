@@ -79,7 +79,7 @@ test "a crack whose observation went missing is unseen" {
 
 test "nothing is gone if the crew named the wrong end, and a side pipe shows it" {
   report = compare(survey_of(uphill(), :upstream), earlier())
-  expect report.warnings == [:poorly_aligned] and report.covered.is_empty()
+  expect report.warnings == [:wrong_end] and report.covered.is_empty()
   expect not summary(report).contains("gone")
 }
 
@@ -124,7 +124,7 @@ test "if only the other end fits, a worse crack is found from there, and nothing
   expect summary(report) == "worse A 240, unseen B 1250"
   expect report.findings[0]
     == Finding { status: :worse, cm: 240, clock: 3, id: "A", previous_grade: 2, seq: 8, grade: 3 }
-  expect report.warnings.map(each => each.name) == ["wrong_end"] and report.covered.is_empty()
+  expect report.warnings == [:wrong_end] and report.covered.is_empty()
   expect report.survey.entry == :upstream and report.measured_from == :upstream
 }
 

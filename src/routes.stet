@@ -23,16 +23,19 @@ pub fn Route.from(entry: Entry, seen: [Observation], earlier: Baseline) -> Route
   Route { entry, tied, sightings: pairing.sightings_in(seen, tied) }
 }
 
-pub fn Route.is_convincing(self, seen: [Observation], earlier: Baseline) -> Bool {
-  passed = coverage.count_passed(earlier.landmarks_from(@entry), seen, earlier.length_cm)
-  anchors.are_convincing(@tied, seen, passed)
+// With `either_end`, the landmarks fit but don't rule out the same run from the other end.
+pub type Fit = poor | either_end | sure
+
+// `other` is the same run from the other end.
+pub fn Route.fit(self, other: Route, seen: [Observation], earlier: Baseline) -> Fit {
+  if not @is_convincing(seen, earlier) { return :poor }
+  has_missed = other.has_missed_side_pipe(seen, earlier)
+  if anchors.rule_out(@tied, other.tied, seen, has_missed) { :sure } else { :either_end }
 }
 
-// The same run from the other end, unless the landmarks rule that out.
-pub fn Route.rival(self, seen: [Observation], earlier: Baseline) -> Route? {
-  other = Route.from(@entry.opposite(), seen, earlier)
-  has_missed = other.has_missed_side_pipe(seen, earlier)
-  if anchors.rule_out(@tied, other.tied, seen, has_missed) { none } else { other }
+fn Route.is_convincing(self, seen: [Observation], earlier: Baseline) -> Bool {
+  passed = coverage.count_passed(earlier.landmarks_from(@entry), seen, earlier.length_cm)
+  anchors.are_convincing(@tied, seen, passed)
 }
 
 // Whether a known side pipe has no match, in a stretch that the crawler would have covered.
@@ -79,7 +82,7 @@ pub proof fn a_blind_run_covers_nothing(
   claim if Route.from(entry, seen, earlier) returns route { not route.did_cover(cm, seen, earlier) }
 }
 
-// If a tunnel looks the same from both ends, the crew's word for the end is never taken.
+// If a tunnel looks the same from both ends, the crew's word is never taken, or overruled.
 pub proof fn a_symmetric_tunnel_rules_out_no_end(
   entry: Entry,
   seen: [Observation],
@@ -87,9 +90,12 @@ pub proof fn a_symmetric_tunnel_rules_out_no_end(
 ) {
   require earlier.landmarks_from(:upstream) == earlier.landmarks_from(:downstream)
 
-  claim if Route.from(entry, seen, earlier) returns route {
-    if route.rival(seen, earlier) returns rival { rival is not none }
-  }
+  claim if fit_from(entry, seen, earlier) returns fit { fit is not :sure }
+}
+
+// This is for claims, since it aligns the run twice each time.
+pub fn fit_from(entry: Entry, seen: [Observation], earlier: Baseline) -> Fit {
+  Route.from(entry, seen, earlier).fit(Route.from(entry.opposite(), seen, earlier), seen, earlier)
 }
 
 pub spec fn Route.did_cover(self, cm: Int, seen: [Observation], earlier: Baseline) -> Bool {
