@@ -31,7 +31,7 @@
 - Both versions of a disputed observation are kept, reported and, if severe, alerted.
 - Between two matched landmarks, a difference of up to 10 cm plus 2% is taken for stretch, and spread evenly. A larger one is a slip, and a crack is then measured from the nearer landmark. Past the last match, stretch isn't corrected, so a crack far beyond it may be matched to its neighbour. A new crack near an end may be placed just outside the tunnel.
 - Two cracks match if they're within 30 cm once aligned, and within an hour on the clock face. Where the cable slipped or there's no landmark ahead, the distance allowed is wider. The most alike are matched first, and a sighting is only compared with the 64 nearest old cracks on each side.
-- An old crack with no match is unseen, and not gone, if any crack was seen on the same part of the wall within the cable's error of it, going by either the alignment or the cable's own reading.
+- An old crack with no match is unseen, and not gone, if any crack was seen on the same part of the wall within the cable's error of it by the cable's own reading, or within 2.5 m by the alignment. Where the two disagree by more than the cable's error, the alignment gets that whole margin too.
 - A run is poorly aligned if under half of its joints or of its side pipes were matched, or if it reported a far manhole that wasn't. It also is if its matched joints and side pipes number under half of the known ones that it passed with a clear view.
 - A `manhole` is taken for the far one only if its reading is within the cable's error of the tunnel's length.
 - If a run carries on after `abandoned` or `manhole`, the way to its next observation isn't covered.

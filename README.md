@@ -79,7 +79,7 @@ And of the rest of the worker:
 - An answer from the archive is used only if it's of the right tunnel and an earlier day. That's checked on every call.
 
 ## What's only tested
-- That the matches are the right ones, from either end, and where a new crack is placed. In simulated tunnels with side pipes, two slips and no interruptions, over 99% of the cracks that remain get the right status, and about 73% of mended ones are called gone. Nearly all the rest of those stay unseen. None that remains was called gone, even with interruptions, no side pipes or the wrong end named. With few landmarks or none, a whole run on a cable that only stretches finds each crack again.
+- That the matches are the right ones, from either end, and where a new crack is placed. In simulated tunnels with side pipes, two slips and no interruptions, over 99% of the cracks that remain get the right status, and 75% of mended ones are called gone. Nearly all the rest stay unseen, mostly because a similar crack was seen within the cable's error, and so may be them. None that remains was called gone, even with interruptions, no side pipes or the wrong end named. With few landmarks or none, a whole run on a cable that only stretches finds each crack again.
 - That a camera which fails without saying so is noticed. It is if it misses two joints, or three where the cable falls behind at the same time. A crack in a shorter outage can be called gone.
 - That naming the wrong end gets a warning in other tunnels. It did in every simulated run, even with a new side pipe. Two side pipes that mislead, such as a new one and an overlooked one, could get past it.
 - That a `wrong_end` report matches and places its cracks as it would with the other end named. In the simulated tunnels with side pipes, over 99% of worse cracks are then called worse. Where neither end is sure, one may still be listed as one new and one unseen.

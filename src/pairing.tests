@@ -51,3 +51,9 @@ test "either the cable or the alignment may put a lookalike near" {
   expect has_lookalike(each(687, 1326, 1660, 2340), none, [sighting])
   expect not has_lookalike(each(686, 1327, 1659, 2341), none, [sighting])
 }
+
+test "where the two agree, the alignment is allowed to be out by a pipe" {
+  sighting = Sighting { ..seen_at(1000), reading: 1200 }
+  expect has_lookalike(each(750, 1524), none, [sighting])
+  expect not has_lookalike(each(749, 1525), none, [sighting])
+}
