@@ -7,6 +7,9 @@ pub data Suspect { text: List<u8>, reason: Text }
 // Whether this is a JSON object that tells of a crack, and doesn't plainly give it a mild grade. If
 // a name is repeated, either value may be the one that was meant.
 pub fn may_be_severe(object: [u8]) -> Bool {
+  // Most objects needn't be parsed again, as only an escape could hide the word.
+  if not object.contains("crack") and not object.contains(`\u`) { return false }
+
   doc = parse(object.utf8_lossy()) else parse(without_noise(object)) else return false
 
   var is_crack = false, grades = List<json.Node>()
