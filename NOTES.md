@@ -1,15 +1,8 @@
 # Notes
 
 ## Open questions about the spec
-- **How do uploads arrive, and how do findings go out?** The spec doesn't say. Crews put files of JSON lines in a folder, the archive is an HTTP service, and alerts and reports are files in another folder.
-- **What is severe?** Cracks are graded from 1 to 5, and 4 and 5 are taken as severe. Cracks are the only defects, since the spec names no others.
-- **What does "worsening defects first" mean?** It's taken as the order within a report. A crack that's worse but not severe gets no alert of its own.
-- **How wrong can a cable be?** It's taken to be within 3 m plus 2% of its reading. Someone who knows the crawlers should confirm that.
-- **Can crews be trusted to name the end?** It's taken that they can't. A tunnel with even joints and no side pipes looks the same from both, so all its reports warn of `end_unconfirmed`, and call fewer cracks gone.
 - **Is a line whole if it isn't quite JSON?** It's taken to be if it's JSON but for stray bytes, NaN, Infinity, comments or trailing commas. One with worse syntax, such as a missing quote, can't be told from one that broke off, and gets no alert.
-- **How long can a line be?** There's no limit, and a line takes twice its size in memory. A 2 GB upload with no line ending takes 4 GB, and holds up alerts for about 8 s. A limit would skip such a line, along with any observations in it.
-- **Should saved reports be made again when the rules change?** They aren't, since that would fetch every tunnel from the archive ahead of new runs. So one with no `survey_sha256` may hold a wrong `gone`. Delete those and restart the worker.
-- **Who files a new survey in the archive?** Not this worker, which only reads from it.
+- **Is a cable ever out by more than 3 m plus 2%?** It's settled that it isn't, and calling 75% of mended cracks gone leans on that. On a worse cable, a crack that the crawler saw can be called gone if the alignment is also out by over 2.5 m.
 
 ## Rules that must always hold
 1. A defect is never called gone in a stretch that the crawler didn't cover.
@@ -21,7 +14,10 @@
 
 ## Other rules
 - A tunnel's or a run's name is 1 to 64 letters, digits, hyphens or underscores. Distances and `seq` go up to a billion, and a reading may be negative.
+- A cable is taken to be within 3 m plus 2% of its reading.
+- Cracks are the only defects. One that's worse but not severe comes first in its report, and gets no alert.
 - The inbox is polled five times a second. Subfolders and links in it are ignored.
+- A line may be of any length, and takes twice its size in memory, or about seven times if it's a crack that can't be read. An object of over 1 GiB can't be parsed, and gets no alert.
 - A line that can't be read stays out of the survey. That's logged once its file has been still for 5 s, and doesn't change the exit code.
 - Any whole observations inside such a line are still taken, and any whole cracks that may be severe are alerted, as when a line breaks off and is sent again onto the same file. The line is logged all the same. One that's followed by a comma or a closing bracket is part of something else and isn't taken, and nor is one whose own objects are over 16 deep.
 - A crack that can't be read is mild only if every `grade` that it has is exactly 1, 2 or 3, however that number is written. It's a crack if any `type` says so. Two such texts are the same only if their bytes are, even ones that aren't UTF-8.
@@ -37,11 +33,14 @@
 - If a run carries on after `abandoned` or `manhole`, the way to its next observation isn't covered.
 - Where two or more known landmarks in a row weren't matched, or the cable ran past two joints that the crawler didn't report, the camera is taken to have failed. Nothing is covered between the matched ones on either side, or within the cable's error of their readings. That's so even if a new lining hid them, or it was only a slip of two pipes.
 - The end that the crew named is confirmed if two more side pipes match from it than from the other end, or if the joints that match number at least four more than twice the other end's. One more side pipe is enough if a crawler from the other end would have covered a known one that has no match. Otherwise, unless the other end is confirmed and so the run is `wrong_end`, the report warns of `end_unconfirmed`, and a stretch is covered, or a crack gone, only if it is from both ends. The other findings follow the named end.
+- A tunnel with even joints and no side pipes looks the same from both ends, so its runs are never `wrong_end`, and warn of `end_unconfirmed` if they fit at all.
 - A crack is new if the previous survey doesn't list it, whatever that survey covered.
 - Within a status, findings are in order of grade, highest first, and then of distance.
 - With no earlier survey, a report's distances are the cable's, from the end that `measured_from` names. A wrong `--archive` that answers 404 gives such reports too. To have a report made again, delete it and restart the worker.
 - At most four surveys are fetched at once. A failed fetch is tried again after 30 s, for as long as it takes, and an answer of over 128 MiB counts as failed.
 - `--once` reports incomplete runs without waiting, and tries everything just once.
 - To take back a wrong line, stop the worker, correct the upload and delete the run's survey, with all of its uploads in the inbox. Its report is then made again. A report with no `survey_sha256` is made again only if the number of observations changes.
+- Saved reports aren't made again when the rules change. So one with no `survey_sha256` may hold a wrong `gone`, and an older one may lack `wrong_end`.
+- The archive is only read. Someone else files new surveys in it.
 - A damaged file in surveys/ is left alone and logged. Delete it to have it rebuilt from the inbox.
 - Only one worker can use an out folder at a time.

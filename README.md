@@ -41,7 +41,7 @@ The first four fields name the run, and `entry` is the end that the crawler went
 | surveys/ | All that has arrived for each run |
 | reports/ | A report for each run. It's written when the run is complete or has been quiet for `--patience`, and again if its survey changes, which the worker tells by the report's `survey_sha256` |
 
-A whole JSON object whose `type` is `"crack"`, but which can't be read as an observation, gets an alert unless its `grade` is the number 1, 2 or 3. Its file is alerts/unreadable.HASH.json, with the `upload` that it first came in, its text as `line`, and the `reason`. It stays out of the survey, and a corrected line gets its ordinary alert too.
+A whole JSON object whose `type` is `"crack"`, but which can't be read as an observation, gets an alert unless its `grade` is the number 1, 2 or 3. Its file is alerts/unreadable.HASH.json, with the `upload` that it first came in, its text as `line`, and the `reason`. The log gets a `SEVERE` line, once for each text. The crack stays out of the survey, and a corrected line gets its ordinary alert too.
 
 A report lists the stretches that were surely covered, and then its findings in this order:
 
@@ -67,7 +67,7 @@ These are about the report that's worked out from a survey and an earlier one, b
 - The crawler really did pass through those stretches, even if the landmarks were matched wrongly.
 - A crack that the crawler saw, within an hour of its old clock position, is never called gone, even if the landmarks or the cracks were matched wrongly.
 - Those last two assume that the cable is right to within 3 m plus 2% of the archive's distances, that a `manhole` that close to the far end is the far one, and that the crew named the right end. If the report warns of `end_unconfirmed`, they hold for either end. A tunnel whose landmarks are the same from both ends never has anything covered without that warning.
-- Nothing is covered or gone in a report that's `disputed`, `poorly_aligned` or `wrong_end`, or that has no earlier survey to compare with. A report is `disputed` just when two observations have the same `seq`.
+- Nothing is covered or gone in a report that's `disputed`, `poorly_aligned` or `wrong_end`, or that has no earlier survey to compare with. A report is `disputed` just when two observations have the same `seq`. It's `wrong_end` just when it isn't disputed, and the landmarks are sure of the other end and not of the named one. How sure they are is only tested.
 - Landmarks are matched in the order of both the run and the tunnel, and only to known ones of their own kind.
 - Every old crack is in the report just once, and so is every crack that the crawler saw, with its `seq` and grade. A finding has at most one of each, so no crack is matched twice.
 - A finding is called worse just when its grade is above its previous one, and those findings come first.
@@ -75,7 +75,7 @@ These are about the report that's worked out from a survey and an earlier one, b
 And of the rest of the worker:
 - Merging observations into a survey loses none, makes up none and keeps none twice.
 - The job that raises alerts never uses the network. When it has dealt with an observation, a crack of grade 4 or 5 has had an alert saved or found, and nothing else has.
-- Observations are added to a saved survey only after each has been dealt with in that way.
+- Observations are added to a saved survey only after each has been dealt with in that way, and after an alert has been saved or found for each unreadable crack that was picked out of their upload. Picking those out is only tested.
 - An answer from the archive is used only if it's of the right tunnel and an earlier day. That's checked on every call.
 
 ## What's only tested
@@ -83,9 +83,9 @@ And of the rest of the worker:
 - That a camera which fails without saying so is noticed. It is if it misses two joints, or three where the cable falls behind at the same time. A crack in a shorter outage can be called gone.
 - That naming the wrong end gets a warning in other tunnels. It did in every simulated run, even with a new side pipe. Two side pipes that mislead, such as a new one and an overlooked one, could get past it.
 - That a `wrong_end` report matches and places its cracks as it would with the other end named. In the simulated tunnels with side pipes, over 99% of worse cracks are then called worse. Where neither end is sure, one may still be listed as one new and one unseen.
-- Which runs are `poorly_aligned`, `wrong_end` or `incomplete`, that anything is ever covered or gone at all, and the order of the findings after the worse ones.
-- Reading uploads, including lines that break off and are sent again onto the same file.
+- Which runs are `poorly_aligned` or `incomplete`, that anything is ever covered or gone at all, and the order of the findings after the worse ones.
+- Reading uploads, including lines that break off and are sent again onto the same file, and which of those that can't be read get an alert.
 - What an alert says, that different cracks get different alerts, and that they go out promptly while the archive or the log is stuck.
 - That the log loses lines only while it's stuck, and counts them.
 - Saving surveys and reports, that a report is of its survey's latest version, crews uploading at once, and recovery from kills, power cuts, disk errors and a failing archive.
-- Size. A 100 km tunnel and 300 short ones take about 3 s together, and alerts take about 0.2 s meanwhile. Uploads are read one at a time, so one with 2 million lines or 10,000 severe cracks holds up other crews' alerts for about 4 s.
+- Size. A 100 km tunnel and 300 short ones take about 3 s together, and alerts take about 0.2 s meanwhile. Uploads are read one at a time, so one with 2 million lines or 10,000 severe cracks, readable or not, holds up other crews' alerts for about 4 s.
