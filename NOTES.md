@@ -2,7 +2,6 @@
 
 ## Open questions about the spec
 - **Is a line whole if it isn't quite JSON?** It's taken to be if it's JSON but for stray bytes, NaN, Infinity, comments or trailing commas. One with worse syntax, such as a missing quote, can't be told from one that broke off, and gets no alert.
-- **Is a cable ever out by more than 3 m plus 2%?** It's settled that it isn't, and calling 75% of mended cracks gone leans on that. On a worse cable, a crack that the crawler saw can be called gone if the alignment is also out by over 2.5 m.
 
 ## Rules that must always hold
 1. A defect is never called gone in a stretch that the crawler didn't cover.
@@ -14,7 +13,7 @@
 
 ## Other rules
 - A tunnel's or a run's name is 1 to 64 letters, digits, hyphens or underscores. Distances and `seq` go up to a billion, and a reading may be negative.
-- A cable is taken to be within 3 m plus 2% of its reading.
+- A cable is taken to be within 3 m plus 2% of its reading. On a worse one, a crack that the crawler saw can be called gone if the alignment is also out by over 2.5 m.
 - Cracks are the only defects. One that's worse but not severe comes first in its report, and gets no alert.
 - The inbox is polled five times a second. Subfolders and links in it are ignored.
 - A line may be of any length, and takes twice its size in memory, or about seven times if it's a crack that can't be read. An object of over 1 GiB can't be parsed, and gets no alert.
