@@ -1,7 +1,8 @@
 # Notes
 
 ## Open questions about the spec
-- **Is a line whole if it isn't quite JSON?** It's taken to be if it's JSON but for stray bytes, NaN, Infinity, comments or trailing commas. One with worse syntax, such as a missing quote, can't be told from one that broke off, and gets no alert.
+- **Which rows do twins share?** The archive may list two cracks with the same `id`, `cm`, `clock` and grade, and no row takes two findings from one report. The first that each report lists is taken to be one crack, and the second another.
+- **Does a run that `--since` ignores still hold back its tunnel?** It's taken not to. It isn't read, so it can't be waiting, and a crack that only it matched may be called gone.
 
 ## Rules that must always hold
 1. A defect is never called gone in a stretch that the crawler didn't cover.
@@ -10,12 +11,15 @@
 4. A whole line about a crack that may be severe gets an alert, whatever else is wrong with it, and never waits for the archive or the log.
 5. No observation is lost or counted twice, however uploads are cut, repeated or reordered, and whenever the worker is stopped.
 6. Every defect, old or new, is in the report, and the worsening ones come first.
+7. Every finding of every report that the worklist reads is in exactly one row, no row has two from one report, and worse cracks come first.
+8. The worklist calls a crack gone only if a run that covered it did, no joined run matched it, and none of its tunnel's runs is waiting.
 
 ## Other rules
 - A tunnel's or a run's name is 1 to 64 letters, digits, hyphens or underscores. Distances and `seq` go up to a billion, and a reading may be negative.
-- A cable is taken to be within 3 m plus 2% of its reading. On a worse one, a crack that the crawler saw can be called gone if the alignment is also out by over 2.5 m.
+- A cable is taken to be within 3 m plus 2% of its reading. On a worse one, a crack that the crawler saw can be called gone if the alignment is also out by more than that.
 - Cracks are the only defects. One that's worse but not severe comes first in its report, and gets no alert.
 - The inbox is polled five times a second. Subfolders and links in it are ignored.
+- A line is whole if it's JSON but for stray bytes, NaN, Infinity, comments or trailing commas. One with worse syntax gets no alert.
 - A line may be of any length, and takes twice its size in memory, or about seven times if it's a crack that can't be read. An object of over 1 GiB can't be parsed, and gets no alert.
 - A line that can't be read stays out of the survey. That's logged once its file has been still for 5 s, and doesn't change the exit code.
 - Any whole observations inside such a line are still taken, and any whole cracks that may be severe are alerted, as when a line breaks off and is sent again onto the same file. The line is logged all the same. One that's followed by a comma or a closing bracket is part of something else and isn't taken, and nor is one whose own objects are over 16 deep.
@@ -26,7 +30,7 @@
 - Both versions of a disputed observation are kept, reported and, if severe, alerted.
 - Between two matched landmarks, a difference of up to 10 cm plus 2% is taken for stretch, and spread evenly. A larger one is a slip, and a crack is then measured from the nearer landmark. Past the last match, stretch isn't corrected, so a crack far beyond it may be matched to its neighbour. A new crack near an end may be placed just outside the tunnel.
 - Two cracks match if they're within 30 cm once aligned, and within an hour on the clock face. Where the cable slipped or there's no landmark ahead, the distance allowed is wider. The most alike are matched first, and a sighting is only compared with the 64 nearest old cracks on each side.
-- An old crack with no match is unseen, and not gone, if any crack was seen on the same part of the wall within the cable's error of it by the cable's own reading, or within 2.5 m by the alignment. Where the two disagree by more than the cable's error, the alignment gets that whole margin too.
+- An old crack with no match is unseen, and not gone, if any crack was seen on the same part of the wall within the cable's whole error of it, going by either the alignment or the cable's own reading.
 - A run is poorly aligned if under half of its joints or of its side pipes were matched, or if it reported a far manhole that wasn't. It also is if its matched joints and side pipes number under half of the known ones that it passed with a clear view.
 - A `manhole` is taken for the far one only if its reading is within the cable's error of the tunnel's length.
 - If a run carries on after `abandoned` or `manhole`, the way to its next observation isn't covered.
@@ -39,7 +43,18 @@
 - At most four surveys are fetched at once. A failed fetch is tried again after 30 s, for as long as it takes, and an answer of over 128 MiB counts as failed.
 - `--once` reports incomplete runs without waiting, and tries everything just once.
 - To take back a wrong line, stop the worker, correct the upload and delete the run's survey, with all of its uploads in the inbox. Its report is then made again. A report with no `survey_sha256` is made again only if the number of observations changes.
-- Saved reports aren't made again when the rules change. So one with no `survey_sha256` may hold a wrong `gone`, and an older one may lack `wrong_end`.
+- Saved reports aren't made again when the rules change. So an older one may hold a `gone` that would now be `unseen`, or lack `wrong_end`, and the worklist takes it as it stands.
 - The archive is only read. Someone else files new surveys in it.
 - A damaged file in surveys/ is left alone and logged. Delete it to have it rebuilt from the inbox.
 - Only one worker can use an out folder at a time.
+
+### The worklist
+- `--worklist` prints one CSV of the saved reports. It changes nothing, takes no lock and ignores the worker's other options. `--since` ignores runs dated before its day.
+- A tunnel's reports with the same `compared_with` are joined, in order of their runs' names, `DATE.RUN.ENTRY`, compared by bytes. Two cracks are on the same wall if their clocks are within an hour, or either has none.
+- Old cracks with the same `id`, `cm`, `clock` and `previous_grade` share a row, whose status is the first of `worse`, `no_worse`, `gone` and `unseen` that any run gives it. But `gone` becomes `unseen` if a report that calls it `unseen` has a finding with a `seq` within 5 m, on the same wall.
+- A `gone` outside its own report's `covered`, which the worker never writes, counts as `unseen`.
+- A `new` crack joins an earlier run's `new` row within 30 cm, on the same wall. The nearest pairs go first, and ties go to the row made first and then the crack listed first. A row keeps its first crack's `cm` and `clock`. One in a `disputed`, `poorly_aligned` or `no_earlier_survey` report never shares a row.
+- A run is waiting if its survey's latest version has no report, or either file is damaged. Each is named on standard error, its report is still listed if it can be read, its tunnel's `gone` rows become `unseen`, and the exit code is 1. A report whose survey was deleted is used as it stands.
+- A file counts as damaged if it can't be read, or holds another run than its name says. One whose name isn't `TUNNEL.DATE.RUN.ENTRY.json` is ignored.
+- Rows go by status as in reports, then by grade or else previous grade, highest first, and then by tunnel, `cm` and the row's text. Only a field with a comma, a quote or a line break is quoted.
+- A missing reports/ or surveys/ counts as empty. If one of them or the out folder can't be listed, or `--since` is bad or comes without `--worklist`, the exit code is 2 and there's no CSV.
