@@ -7,9 +7,6 @@ import ./observations { Crack, Grade, Hour, Observation }
 // How far apart two surveys may put the same crack, once they're aligned.
 const tolerance_cm = 30
 
-// How far out an alignment may be if it has taken one joint for the next.
-const pipe_cm = 250
-
 // This keeps time and memory in proportion to the number of cracks, however crowded they are.
 const max_candidates_each_side = 64
 
@@ -164,17 +161,9 @@ fn difference(known: KnownCrack, sighting: Sighting) -> Int {
 pub fn has_lookalike(cm: Int, clock: Hour?, sightings: [Sighting]) -> Bool {
   sightings.any(sighting => {
     is_near_by_cable = (sighting.reading - cm).abs() <= cable.max_error(sighting.reading)
-    could_be(cm, clock, sighting, alignment_margin(sighting, cm))
+    could_be(cm, clock, sighting, cable.max_error(cm))
       or (is_near_by_cable and could_be_same_wall(clock, sighting.crack.clock))
   })
-}
-
-// The alignment has taken out the cable's error, so that isn't allowed for again, unless the two
-// are too far apart for both to be right.
-fn alignment_margin(sighting: Sighting, cm: Int) -> Int {
-  Sighting { reading, place, .. } = sighting
-  apart = max(reading - place.low, place.high - reading)
-  if apart <= cable.max_error(reading) { pipe_cm } else { cable.max_error(cm) }
 }
 
 pub spec fn is_near(known: KnownCrack, sighting: Sighting, margin: Int) -> Bool {

@@ -52,8 +52,8 @@ test "either the cable or the alignment may put a lookalike near" {
   expect not has_lookalike(each(686, 1327, 1659, 2341), none, [sighting])
 }
 
-test "where the two agree, the alignment is allowed to be out by a pipe" {
+test "the alignment is allowed the cable's whole error, even where the two agree" {
   sighting = Sighting { ..seen_at(1000), reading: 1200 }
-  expect has_lookalike(each(750, 1524), none, [sighting])
-  expect not has_lookalike(each(749, 1525), none, [sighting])
+  expect has_lookalike(each(687, 1524), none, [sighting])
+  expect not has_lookalike(each(686, 1525), none, [sighting])
 }

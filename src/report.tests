@@ -104,6 +104,26 @@ fn lopsided_tunnel() -> Baseline {
   }
 }
 
+// The cable puts the sighting 380 cm from B, which is beyond its error, and the alignment 280 cm.
+test "an old crack stays unseen if the alignment puts a similar one within the cable's error" {
+  tunnel = Baseline { ..lopsided_tunnel(), cracks: lopsided_tunnel().cracks[1..] }
+  seen = [
+    joint(1, 600),
+    side_pipe(2, 800, 2),
+    joint(3, 1100),
+    joint(4, 1600),
+    crack(5, 1630, 2, 12),
+    side_pipe(6, 1820, 3),
+    joint(7, 2100),
+    joint(8, 2600),
+    manhole(9, 3100),
+  ]
+
+  report = compare(survey_of(seen), tunnel)
+  expect report.warnings.is_empty() and report.covered == [Span { from_cm: 0, to_cm: 3000 }]
+  expect summary(report) == "new - 1530, unseen B 1250"
+}
+
 // The crawler went in downstream.
 fn lopsided_run() -> List<Observation> {
   [
