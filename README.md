@@ -41,7 +41,7 @@ The first four fields name the run, and `entry` is the end that the crawler went
 | surveys/ | All that has arrived for each run |
 | reports/ | A report for each run. It's written when the run is complete or has been quiet for `--patience`, and again if its survey changes, which the worker tells by the report's `survey_sha256` |
 
-A whole JSON object whose `type` is `"crack"`, but which can't be read as an observation, gets an alert unless its `grade` is the number 1, 2 or 3. Its file is alerts/unreadable.HASH.json, with the `upload` that it first came in, its text as `line`, and the `reason`. The log gets a `SEVERE` line, once for each text. The crack stays out of the survey, and a corrected line gets its ordinary alert too.
+A whole JSON object whose `type` is `"crack"`, but which can't be read as an observation, gets an alert unless its `grade` is the number 1, 2 or 3. Its file is alerts/unreadable.HASH.json, with the `upload` that it first came in, its text as `line`, and the `reason`. The log gets a `SEVERE` line, once for each text. The crack stays out of the survey, and a corrected line gets its ordinary alert too. An object counts as whole despite stray bytes, NaN, Infinity, comments or trailing commas. One with worse syntax, such as a missing quote, can't be told from one that broke off, so it's logged but gets no alert.
 
 A report lists the stretches that were surely covered, and then its findings in this order:
 
