@@ -1,7 +1,8 @@
 // sewer-intake --inbox FOLDER --out FOLDER --archive URL [--once]
+// sewer-intake --worklist --out FOLDER
 //
-// Three jobs run side by side: alerts, assembly and reporting. Only reporting calls the archive,
-// and neither of the others ever waits for it. None of them waits for the log.
+// In the worker, three jobs run side by side: alerts, assembly and reporting. Only reporting calls
+// the archive, and neither of the others ever waits for it. None of them waits for the log.
 import cli
 import error
 import io
@@ -14,16 +15,20 @@ import ./backlog { Backlog, Schedule }
 import ./logbook { Logbook, Pending }
 import ./outbox { Outbox }
 import ./reporting { Reporter }
+import ./worklist
 
 // Turns crawlers' uploads into alerts, surveys and reports.
 data Options {
-  inbox: cli.File,                // where crews put their .jsonl files
+  inbox: cli.File?,               // where crews put their .jsonl files (required for a worker)
   out: cli.File,                  // where to write alerts/, surveys/ and reports/
-  archive: cli.Setting,           // the address of the archive of earlier surveys
+  archive: cli.Setting?,          // the archive of earlier surveys (required for a worker)
   archive_timeout: Timeout = 5m,  // how long the archive may take to answer
   patience: Duration = 30m,       // how long to wait for more of an incomplete run
   once: Bool,                     // deal with what's there, and then exit
+  worklist: Bool,                 // only print a CSV of the cracks in --out's reports
 }
+  where worklist or inbox is not none, "--inbox is needed",
+    worklist or archive is not none, "--archive is needed"
 
 type Timeout = Duration where it > 0s, "must be more than 0s"
 
@@ -37,9 +42,9 @@ Options is cli.Cli {
 
 // Fails only if it can't start. Returns false if any work was left undone.
 fn run(options: Options) -> Bool {
-  url = settings.parse_url(options.archive.setting())
+  url = settings.parse_url(options.archive?.setting() else panic("a worker has an archive"))
     else fail error.other("--archive must be an http or https address")
-  uploads = options.inbox.path()
+  uploads = options.inbox?.path() else panic("a worker has an inbox")
   _ = io.list_names(uploads)
 
   reporter = Reporter {
@@ -86,6 +91,14 @@ fn run_with_logbook(options: Options) -> u8 {
 
 fn main() -> u8 {
   options = cli.read<Options>("sewer-intake") catch e { return cli.report(e) }
+  if options.worklist {
+    worklist.print(Outbox.at(options.out.path())) catch e {
+      return io.report(2, "sewer-intake: {e}")
+    }
+
+    return 0
+  }
+
   with Logbook = Pending.new() {
     (code, _) = tasks.all(() => run_with_logbook(options), () => logbook.write_out())
     code

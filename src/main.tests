@@ -5,6 +5,7 @@ import sha256
 import tasks
 import ./observations
 import ./report { Report }
+import ./samples { gone, matched, new_crack, report_of, unseen }
 import ./surveys { Survey }
 import server/scenarios {
   CommandResult, FakeResponse, PeerRequest, Peers, becomes_true, checkpoint, main_host,
@@ -700,5 +701,83 @@ test "it refuses a missing inbox, a bad address, and a folder that another worke
     wait(1s)
     expect run_command(worker())
       == CommandResult { exit_code: 2, stderr: "sewer-intake: another worker is using --out\n" }
+  })
+}
+
+test "a worker needs an inbox and an archive" {
+  with_machine(() => {
+    (args, missing) = each(("--archive http://a", "--inbox"), ("--inbox in", "--archive"))
+    expect run_command("--out out {args}")
+      == CommandResult { exit_code: 2, stderr: "sewer-intake: {missing} is needed (see --help)\n" }
+  })
+}
+
+// ## The worklist
+
+const header = "status,tunnel,id,cm,measured_from,clock,previous_grade,grade,seen_in,warnings\n"
+
+// Its survey_sha256 is that of no survey.
+fn save_report(report: Report) {
+  write_file(
+    "out/reports/{report.survey.label()}.json",
+    json.encode(report).trim_suffix("}") + `,"survey_sha256":"` + "0".repeat(64) + "\"}\n",
+  )
+}
+
+// Also checks that nothing on the disk is changed.
+fn run_worklist(options: Str = "") -> CommandResult {
+  before = main_host().edit_disk(disk => disk.changes_tried)
+  result = run_command("--worklist --out out {options}")
+  expect main_host().edit_disk(disk => disk.changes_tried) == before
+  result
+}
+
+fn listing(rows: Str) -> CommandResult { CommandResult { stdout: "{header}{rows}\n" } }
+
+test "the worklist ranks cracks across tunnels" {
+  with_machine(() => {
+    save_report(report_of("fleet-12.2027-01-07.a.upstream", [
+      matched("F1", 240, 3, (1, 2), 1),
+      new_crack(900, 12, 4, 5),
+      gone(`F2, "by the bend"`, 1850, none, 2),
+      matched("F3", 2700, 12, (3, 3), 15),
+    ]))
+    save_report(
+      report_of(
+        "effra-3.2027-01-07.a.downstream",
+        [
+          matched("E2", 2600, 9, (2, 3), 2),
+          matched("E1", 1200, none, (1, 2), 9),
+          unseen("E3", 100, 6, 4),
+        ],
+        [:incomplete],
+        (500, 3000),
+      )
+    )
+
+    expect run_worklist() == listing("""
+      worse,effra-3,E2,2600,upstream,9,2,3,2027-01-07.a.downstream#2,incomplete
+      worse,effra-3,E1,1200,upstream,,1,2,2027-01-07.a.downstream#9,incomplete
+      worse,fleet-12,F1,240,upstream,3,1,2,2027-01-07.a.upstream#1,
+      new,fleet-12,,900,upstream,12,,5,2027-01-07.a.upstream#4,
+      unseen,effra-3,E3,100,upstream,6,4,,,incomplete
+      gone,fleet-12,"F2, ""by the bend\"\"",1850,upstream,,2,,,
+      no_worse,fleet-12,F3,2700,upstream,12,3,3,2027-01-07.a.upstream#15,
+      """)
+  })
+}
+
+test "with no reports, the worklist is just its header" {
+  with_machine(() => {
+    write_file(each("out/notes.txt", "out/reports/notes.json"), "not a report")
+    expect run_worklist() == CommandResult { stdout: header }
+  })
+}
+
+test "there's no worklist for a folder that can't be read" {
+  with_machine(() => {
+    if each(none, "out", "out/reports") is some(path) { write_file(path, "not a folder") }
+    result = run_worklist()
+    expect result.exit_code == 2 and result.stdout == "" and result.stderr.contains("out")
   })
 }

@@ -53,7 +53,19 @@ pub fn parse_line(text: [u8]) -> (RunId, Observation) {
 }
 
 // The run's name in file names and in the log. A Name has no dots, so no two runs share one.
-pub fn RunId.label(self) -> Text { "{@tunnel}.{@date}.{@run}.{@entry.name}" }
+pub fn RunId.label(self) -> Text { "{@tunnel}.{@name_in_tunnel()}" }
+pub fn RunId.name_in_tunnel(self) -> Text { "{@date}.{@run}.{@entry.name}" }
+
+// Returns none if no run has that label.
+pub fn RunId.from_label(label: Str) -> RunId? {
+  [tunnel, date, run, entry] = label.split('.').list() else return none
+  RunId {
+    tunnel: try Name.of(tunnel),
+    date: try time.Date.read(date),
+    run: try Name.of(run),
+    entry: try Entry.from_name(entry),
+  }
+}
 
 pub fn Entry.opposite(self) -> Entry {
   if self is :upstream { :downstream } else { :upstream }

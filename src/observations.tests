@@ -43,3 +43,11 @@ test "a line that was cut off is never taken for a whole one" {
 test "grades 4 and 5 are severe" (crack: Crack) {
   expect crack.is_severe() == [4, 5].has(crack.grade)
 }
+
+test "a run's label reads back" (id: RunId) { expect RunId.from_label(id.label()) == id }
+
+test "other names aren't labels" {
+  label = each("", "notes", "t.2027-02-30.a.upstream", "t.2027-01-07.a.upstream copy")
+  expect RunId.from_label(label) is none
+  expect RunId.from_label("._t.2027-01-07.a.upstream") is none
+}

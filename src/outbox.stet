@@ -3,6 +3,7 @@
 import cores
 import io
 import json { Json }
+import ./observations { RunId }
 
 pub type Shelf = alerts | surveys | reports
 
@@ -34,6 +35,17 @@ fn Outbox.file(self, shelf: Shelf, label: Str) -> Path { "{@folder(shelf)}/{labe
 pub fn Outbox.labels(self, shelf: Shelf) -> List<Text> {
   io.list_names(@folder(shelf))
     .filter_map(name => name.strip_suffix(".json").map(stem => copy stem))
+}
+
+// The runs that have a file on a shelf, in order of their labels. The shelf may be missing, but the
+// folder that it belongs in may not.
+pub fn Outbox.runs(self, shelf: Shelf) -> List<RunId> {
+  labels = @labels(shelf) catch io.Error { reason: :missing, .. } {
+    _ = io.list_names(@top)
+    return []
+  }
+
+  labels.sorted().filter_map(label => RunId.from_label(label))
 }
 
 pub fn Outbox.saved_at(self, shelf: Shelf, label: Str) -> Moment {
