@@ -767,6 +767,27 @@ test "the worklist ranks cracks across tunnels" {
   })
 }
 
+test "a crack that's gone by one run is unseen if another may have seen it" {
+  with_machine(() => {
+    cracks = [("A", 1000), ("B", 3000), ("C", 5000)]
+    mended = cracks.map(((id, cm)) => gone(id, cm, 3, 2))
+    save_report(report_of("t.2027-01-07.a.upstream", mended, covered: (0, 6000)))
+
+    unsure = [new_crack(1500, none, 9, 1), new_crack(3501, 3, 6, 1), new_crack(5100, 5, 2, 1)]
+      + cracks.map(((id, cm)) => unseen(id, cm, 3, 2))
+    save_report(report_of("t.2027-01-07.b.downstream", unsure, [:wrong_end], none))
+
+    expect run_worklist() == listing("""
+      new,t,,1500,upstream,,,1,2027-01-07.b.downstream#9,wrong_end
+      new,t,,3501,upstream,3,,1,2027-01-07.b.downstream#6,wrong_end
+      new,t,,5100,upstream,5,,1,2027-01-07.b.downstream#2,wrong_end
+      unseen,t,A,1000,upstream,3,2,,,wrong_end
+      gone,t,B,3000,upstream,3,2,,,wrong_end
+      gone,t,C,5000,upstream,3,2,,,wrong_end
+      """)
+  })
+}
+
 test "with no reports, the worklist is just its header" {
   with_machine(() => {
     write_file(each("out/notes.txt", "out/reports/notes.json"), "not a report")

@@ -144,7 +144,7 @@ fn could_be(cm: Int, clock: Hour?, sighting: Sighting, margin: Int) -> Bool {
     and could_be_same_wall(clock, sighting.crack.clock)
 }
 
-fn could_be_same_wall(a: Hour?, b: Hour?) -> Bool {
+pub fn could_be_same_wall(a: Hour?, b: Hour?) -> Bool {
   if a is some(first) and b is some(second) { observations.are_close(first, second) } else { true }
 }
 

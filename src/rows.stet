@@ -1,28 +1,19 @@
 // The worklist's rows: what each one says of its crack, and their order.
+import ./joining { Origin }
 import ./observations { Grade, Name }
 import ./report { Finding, Report, Status }
+import ./verdicts { Sightings }
 
 pub const header = "status,tunnel,id,cm,measured_from,clock,previous_grade,grade,seen_in,warnings"
-
-// A finding's position: which report it's in, and where in that one's findings.
-pub data Origin { report: Size, finding: Size }
-
-fn Origin.finding_in(self, reports: [Report]) -> read Finding {
-  reports[@report].findings[@finding]
-}
 
 // `rank` is the crack's grade, or else its previous one. `line` is the row as it's printed.
 pub data Row { status: Status, rank: Grade?, tunnel: Name, cm: Int, line: Text }
 
+// The reports are in order of their runs' labels.
 pub fn of(reports: [Report]) -> List<Row> {
-  var rows = List<Row>()
-  for at, report in reports {
-    for i, finding in report.findings {
-      rows.push(row_for([Origin { report: at, finding: i }], finding.status, reports))
-    }
-  }
-
-  rows
+  seen = reports.map(report => Sightings.of(report))
+  joining.join(reports)
+    .map(origins => row_for(origins, verdicts.status_of(origins, reports, seen), reports))
     .sorted_by(row => (-(row.rank else 0), row.tunnel[..], row.cm, row.line[..]))
     .sorted_by(row => row.status.priority)
 }
