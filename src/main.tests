@@ -767,6 +767,87 @@ test "the worklist ranks cracks across tunnels" {
   })
 }
 
+test "the worklist joins the runs from both ends of a blocked tunnel" {
+  with_machine(() => {
+    first = [
+      new_crack(1500, 12, 9, 2),
+      new_crack(1520, 12, 10, 2),
+      new_crack(1700, 3, 12, 1),
+      unseen("D", 2800, 6, 3),
+      unseen("C", 2200, 9, 1),
+      gone("E", 700, 6, 2),
+      matched("A", 240, 3, (2, 2), 1),
+      matched("B", 1400, 12, (2, 2), 7),
+    ]
+
+    second = [
+      matched("B", 1400, 12, (2, 3), 14),
+      new_crack(1515, 1, 11, 3),
+      new_crack(1470, 11, 12, 2),
+      new_crack(1731, 3, 8, 1),
+      unseen("D", 2800, 6, 3),
+      unseen("A", 240, 3, 2),
+      unseen("E", 700, 6, 2),
+      gone("C", 2200, 9, 1),
+    ]
+
+    save_report(report_of("t.2027-01-06.a.upstream", first, covered: (0, 1750)))
+    save_report(report_of("t.2027-01-07.b.downstream", second, [:incomplete], (1300, 2500)))
+    expect run_worklist() == listing("""
+      worse,t,B,1400,upstream,12,2,3,2027-01-06.a.upstream#7 2027-01-07.b.downstream#14,incomplete
+      new,t,,1520,upstream,12,,3,2027-01-06.a.upstream#10 2027-01-07.b.downstream#11,incomplete
+      new,t,,1500,upstream,12,,2,2027-01-06.a.upstream#9 2027-01-07.b.downstream#12,incomplete
+      new,t,,1700,upstream,3,,1,2027-01-06.a.upstream#12,
+      new,t,,1731,upstream,3,,1,2027-01-07.b.downstream#8,incomplete
+      unseen,t,D,2800,upstream,6,3,,,incomplete
+      gone,t,E,700,upstream,6,2,,,incomplete
+      gone,t,C,2200,upstream,9,1,,,incomplete
+      no_worse,t,A,240,upstream,3,2,2,2027-01-06.a.upstream#1,incomplete
+      """)
+  })
+}
+
+test "runs are joined in order of their names' bytes" {
+  with_machine(() => {
+    for (run, cm) in [("a", 100), ("a-1", 110), ("B", 120)] {
+      save_report(report_of("t.2027-01-07.{run}.upstream", [new_crack(cm, 3, 1, 1)]))
+    }
+
+    seen_in = "2027-01-07.B.upstream#1 2027-01-07.a-1.upstream#1 2027-01-07.a.upstream#1"
+    expect run_worklist() == listing("new,t,,120,upstream,3,,1,{seen_in},")
+  })
+}
+
+fn save_reports_of_two_years() {
+  last_year = [matched("A", 240, 3, (1, 2), 1), new_crack(900, 12, 4, 1)]
+  save_report(report_of("t.2026-03-01.a.upstream", last_year))
+
+  aligned = [new_crack(2000, 12, 9, 2), matched("A", 240, 3, (2, 2), 1)]
+  save_report(report_of("t.2027-01-07.a.upstream", aligned, compared_with: "2026-03-01"))
+  poor = [new_crack(2000, 12, 5, 2), matched("A", 240, 3, (2, 1), 1)]
+  save_report(report_of("t.2027-01-07.b.upstream", poor, [:poorly_aligned], none, "2026-03-01"))
+
+  for name in ["u.2027-01-07.a.upstream", "u.2027-01-06.b.downstream"] {
+    first = report_of(name, [new_crack(500, 12, 2, 3)], [:no_earlier_survey], none, none)
+    save_report(Report { ..first, measured_from: first.survey.entry })
+  }
+}
+
+test "runs that were compared with different surveys, or with none, aren't joined" {
+  with_machine(() => {
+    save_reports_of_two_years()
+    expect run_worklist() == listing("""
+      worse,t,A,240,upstream,3,1,2,2026-03-01.a.upstream#1,
+      new,u,,500,downstream,12,,3,2027-01-06.b.downstream#2,no_earlier_survey
+      new,u,,500,upstream,12,,3,2027-01-07.a.upstream#2,no_earlier_survey
+      new,t,,2000,upstream,12,,2,2027-01-07.a.upstream#9,
+      new,t,,2000,upstream,12,,2,2027-01-07.b.upstream#5,poorly_aligned
+      new,t,,900,upstream,12,,1,2026-03-01.a.upstream#4,
+      no_worse,t,A,240,upstream,3,2,2,2027-01-07.a.upstream#1 2027-01-07.b.upstream#1,poorly_aligned
+      """)
+  })
+}
+
 test "a crack that's gone by one run is unseen if another may have seen it" {
   with_machine(() => {
     cracks = [("A", 1000), ("B", 3000), ("C", 5000)]

@@ -1,3 +1,5 @@
+import ./observations { Hour }
+import ./report { Warning }
 import ./samples { gone, matched, new_crack, report_of, unseen }
 
 fn lines(reports: [Report]) -> List<Text> { of(reports).map(row => row.line) }
@@ -123,4 +125,59 @@ test "a lookalike is within 5 m, on the same wall, in a report that calls the cr
 
 test "a crack isn't gone on the word of a report that didn't cover it" {
   expect statuses([report_of(run_a, [gone("A", 3001, 12, 2)])]) == [:unseen]
+}
+
+// ## New cracks
+
+// Each row's distance, and then its sightings as RUN#SEQ.
+fn joined(reports: [Report]) -> List<Text> {
+  of(reports).map(row => {
+    seen_in = row.line.split(',').get(8) else ""
+    names = seen_in.replace("2027-01-07.", "").replace(".upstream", "").replace(".downstream", "")
+    "{row.cm} {names}"
+  })
+}
+
+// A report with a new crack at each distance, numbered from 1.
+fn with_new(label: Str, places: [Int]) -> Report {
+  report_of(label, List.filled_by(places.size, i => new_crack(places[i], 12, i + 1, 1)))
+}
+
+test "a new crack joins an earlier one within 30 cm, on the same wall" {
+  (cm, clock, joins) = each<(Int, Hour?, Bool)>(
+    (70, 1, true),
+    (130, none, true),
+    (69, 12, false),
+    (131, 12, false),
+    (100, 10, false),
+    (Int.max_value(), 12, false),
+  )
+
+  rows = joined([with_new(run_a, [100]), report_of(run_b, [new_crack(cm, clock, 1, 1)])])
+  expect if joins { rows == ["100 a#1 b#1"] } else { rows.size == 2 }
+}
+
+test "the nearest pairs go first, even if that leaves cracks out" {
+  expect joined([with_new(run_a, [100, 130]), with_new(run_b, [155, 120])])
+    == ["100 a#1", "130 a#2 b#2", "155 b#1"]
+}
+
+test "ties go to the row made first, and then the crack listed first" {
+  expect joined([with_new(run_a, [120, 100]), with_new(run_b, [110])]) == ["100 a#2", "120 a#1 b#1"]
+  expect joined([with_new(run_a, [110]), with_new(run_b, [120, 100])]) == ["100 b#2", "110 a#1 b#1"]
+  expect joined([with_new(run_a, [100, 100]), with_new(run_b, [100, 100, 100])])
+    == ["100 a#1 b#1", "100 a#2 b#2", "100 b#3"]
+}
+
+test "a row stays where its first crack was" {
+  expect joined([with_new(run_a, [100]), with_new(run_b, [130]), with_new(run_c, [131])])
+    == ["100 a#1 b#1", "131 c#1"]
+}
+
+test "a new crack in a report that can't place it neither joins a row nor is joined" {
+  warning = each(Warning.all)
+  doubtful = Report { ..with_new(run_b, [100]), warnings: [warning] }
+  is_apart = [Warning.disputed, :poorly_aligned, :no_earlier_survey].has(warning)
+  expect joined([with_new(run_a, [100]), doubtful]).size == if is_apart { 2 } else { 1 }
+  expect joined([doubtful, with_new(run_c, [100])]).size == if is_apart { 2 } else { 1 }
 }
