@@ -1,5 +1,5 @@
 // sewer-intake --inbox FOLDER --out FOLDER --archive URL [--once]
-// sewer-intake --worklist --out FOLDER
+// sewer-intake --worklist --out FOLDER [--since DATE]
 //
 // In the worker, three jobs run side by side: alerts, assembly and reporting. Only reporting calls
 // the archive, and neither of the others ever waits for it. None of them waits for the log.
@@ -8,6 +8,7 @@ import error
 import io
 import settings
 import tasks
+import time
 import ./alerts
 import ./archive { Archive }
 import ./assembly
@@ -26,9 +27,11 @@ data Options {
   patience: Duration = 30m,       // how long to wait for more of an incomplete run
   once: Bool,                     // deal with what's there, and then exit
   worklist: Bool,                 // only print a CSV of the cracks in --out's reports
+  since: time.Date?,              // leave runs before this day out of the worklist
 }
   where worklist or inbox is not none, "--inbox is needed",
-    worklist or archive is not none, "--archive is needed"
+    worklist or archive is not none, "--archive is needed",
+    worklist or since is none, "--since is only for --worklist"
 
 type Timeout = Duration where it > 0s, "must be more than 0s"
 
@@ -38,6 +41,7 @@ Options is cli.Cli {
   archive as "--archive URL"
   archive_timeout as "--archive-timeout DURATION"
   patience as "--patience DURATION"
+  since as "--since DATE"
 }
 
 // Fails only if it can't start. Returns false if any work was left undone.
@@ -92,7 +96,7 @@ fn run_with_logbook(options: Options) -> u8 {
 fn main() -> u8 {
   options = cli.read<Options>("sewer-intake") catch e { return cli.report(e) }
   if options.worklist {
-    worklist.print(Outbox.at(options.out.path())) catch e {
+    worklist.print(Outbox.at(options.out.path()), options.since) catch e {
       return io.report(2, "sewer-intake: {e}")
     }
 

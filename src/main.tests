@@ -848,6 +848,31 @@ test "runs that were compared with different surveys, or with none, aren't joine
   })
 }
 
+test "--since leaves out the runs before its day" {
+  with_machine(() => {
+    save_reports_of_two_years()
+    expect run_worklist("--since 2027-01-07") == listing("""
+      new,u,,500,upstream,12,,3,2027-01-07.a.upstream#2,no_earlier_survey
+      new,t,,2000,upstream,12,,2,2027-01-07.a.upstream#9,
+      new,t,,2000,upstream,12,,2,2027-01-07.b.upstream#5,poorly_aligned
+      no_worse,t,A,240,upstream,3,2,2,2027-01-07.a.upstream#1 2027-01-07.b.upstream#1,poorly_aligned
+      """)
+  })
+}
+
+test "--since needs a real date, and --worklist" {
+  with_machine(() => {
+    save_reports_of_two_years()
+    result = if each(true, false) {
+      run_worklist("--since {each("2027-02-30", "2027-1-7", "20270107", "today")}")
+    } else {
+      run_command("{worker()} --once --since 2027-01-07")
+    }
+
+    expect result.exit_code == 2 and result.stdout == "" and result.stderr.contains("--since")
+  })
+}
+
 test "a crack that's gone by one run is unseen if another may have seen it" {
   with_machine(() => {
     cracks = [("A", 1000), ("B", 3000), ("C", 5000)]
