@@ -96,11 +96,11 @@ fn run_with_logbook(options: Options) -> u8 {
 fn main() -> u8 {
   options = cli.read<Options>("sewer-intake") catch e { return cli.report(e) }
   if options.worklist {
-    worklist.print(Outbox.at(options.out.path()), options.since) catch e {
+    is_up_to_date = worklist.print(Outbox.at(options.out.path()), options.since) catch e {
       return io.report(2, "sewer-intake: {e}")
     }
 
-    return 0
+    return if is_up_to_date { 0 } else { 1 }
   }
 
   with Logbook = Pending.new() {

@@ -903,8 +903,117 @@ test "with no reports, the worklist is just its header" {
 
 test "there's no worklist for a folder that can't be read" {
   with_machine(() => {
-    if each(none, "out", "out/reports") is some(path) { write_file(path, "not a folder") }
+    if each(none, "out", "out/reports", "out/surveys") is some(path) {
+      write_file(path, "not a folder")
+    }
+
     result = run_worklist()
     expect result.exit_code == 2 and result.stdout == "" and result.stderr.contains("out")
+  })
+}
+
+// ## Runs that the worklist is waiting for
+
+// The runs that standard error names.
+fn waiting_in(result: CommandResult) -> List<Text> {
+  result.stderr.lines()
+    .map(text => copy text.trim_prefix("WAITING ").cut(':').0.trim_chars("\""))
+    .sorted()
+}
+
+fn save_survey_of_one_joint(name: Str) {
+  var survey = Survey.new(observations.RunId.from_label(name) else panic("that isn't a label"))
+  survey.add([samples.joint(1, 500)])
+  write_file("out/surveys/{name}.json", json.encode(survey))
+}
+
+test "a tunnel with a run that has no report, a damaged one or an old one has nothing gone" {
+  with_machine(() => {
+    for tunnel in ["t", "u", "v"] {
+      findings = [matched("A", 240, 3, (2, 3), 1), gone("B", 1250, 12, 1)]
+      save_report(report_of("{tunnel}.2027-01-07.a.upstream", findings))
+    }
+
+    save_survey_of_one_joint("t.2027-01-07.b.downstream")
+    write_file("out/reports/u.2027-01-07.b.downstream.json", `{"survey":`)
+    var waiting: List<Text> = ["t.2027-01-07.b.downstream", "u.2027-01-07.b.downstream"]
+
+    has_v_changed = each(false, true)
+    if has_v_changed {
+      save_survey_of_one_joint("v.2027-01-07.a.upstream")
+      waiting.push("v.2027-01-07.a.upstream")
+    }
+
+    result = run_worklist()
+    expect result.exit_code == 1 and waiting_in(result) == waiting
+    expect result.stdout
+      == listing("""
+        worse,t,A,240,upstream,3,2,3,2027-01-07.a.upstream#1,
+        worse,u,A,240,upstream,3,2,3,2027-01-07.a.upstream#1,
+        worse,v,A,240,upstream,3,2,3,2027-01-07.a.upstream#1,
+        unseen,t,B,1250,upstream,12,1,,,
+        unseen,u,B,1250,upstream,12,1,,,
+        {if has_v_changed { "unseen" } else { "gone" }},v,B,1250,upstream,12,1,,,
+        """).stdout
+
+    expect run_worklist("--since 2027-01-08") == CommandResult { stdout: header }
+  })
+}
+
+// The worklist of a whole run a, in which the mended crack has this status.
+fn whole_run_listing(status: Str) -> CommandResult {
+  listing("""
+    worse,fleet,c1,200,upstream,,1,4,2027-01-07.a.upstream#1,
+    {status},fleet,c2,1700,upstream,,2,,,
+    """)
+}
+
+fn report_on_whole_run() {
+  write_file("in/a.jsonl", whole_run("a").join(""))
+  expect run_command("{worker()} --once").exit_code == 0
+}
+
+fn change_file(path: Str, change: fn(Str) -> Text) {
+  write_file(path, change(read_file(path) else panic("there's no such file")))
+}
+
+test "a run isn't waiting if its report is of its survey, or the survey has been deleted" {
+  with_machine(() => {
+    report_on_whole_run()
+    if each(true, false) { remove_file("out/surveys/{label("a")}.json") }
+    if each(true, false) {
+      change_file("out/reports/{label("a")}.json", text => text.replace("survey_sha256", "other"))
+    }
+
+    expect run_worklist() == whole_run_listing("gone")
+  })
+}
+
+test "a report is still listed if its survey is damaged, unreadable or another version" {
+  with_machine(() => {
+    report_on_whole_run()
+    path = "out/surveys/{label("a")}.json"
+    match each(1..=4) {
+      1 => write_file(path, "damaged")
+      2 => main_host().edit_disk(disk => disk.denied.push(path))
+      3 => change_file(path, text => text.replace(`"run":"a"`, `"run":"b"`))
+      else => change_file(path, text => text.replace(`"grade":4`, `"grade":5`))
+    }
+
+    result = run_worklist()
+    expect result.exit_code == 1 and waiting_in(result) == [label("a")]
+    expect result.stdout == whole_run_listing("unseen").stdout
+  })
+}
+
+test "a report that's copied to another run's name isn't taken for that run's" {
+  with_machine(() => {
+    report_on_whole_run()
+    text = read_file("out/reports/{label("a")}.json") else ""
+    write_file("out/reports/{label("b")}.json", text)
+
+    result = run_worklist()
+    expect result.exit_code == 1 and waiting_in(result) == [label("b")]
+    expect result.stdout == whole_run_listing("unseen").stdout
   })
 }

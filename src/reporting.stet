@@ -74,19 +74,23 @@ fn Reporter.bring_up_to_date(self, label: Str) -> Outcome {
   :done
 }
 
-data ReportFile is Json { report: Flat<Report>, survey_sha256: Text }
+// Older reports have no `survey_sha256`.
+pub data ReportFile is Json { report: Flat<Report>, survey_sha256: Text? }
 
 // The parts of a report's file that say which version of a survey it's of. The size isn't enough,
 // since a survey can be deleted and rebuilt, but older reports have nothing else.
-data Source is Json { observations: Int, survey_sha256: Text? }
+pub data Source is Json { observations: Int, survey_sha256: Text? }
 
 fn fingerprint(survey: Survey) -> Text { codec.hex(sha256.sha256(json.encode(survey))) }
 
 fn Reporter.is_reported(self, label: Str, survey: Survey) -> Bool {
   saved = @out.load<Source>(:reports, label) catch json.Error(_) { return false }
-  source = saved else return false
-  if source.observations != survey.observations.size { return false }
-  reported = source.survey_sha256 else return true
+  saved is some(source) and source.is_of(survey)
+}
+
+pub fn Source.is_of(self, survey: Survey) -> Bool {
+  if @observations != survey.observations.size { return false }
+  reported = @survey_sha256 else return true
   current = cores.compute(() => fingerprint(survey)) else fail NoAnswer {}
   reported == current
 }

@@ -9,11 +9,13 @@ pub const header = "status,tunnel,id,cm,measured_from,clock,previous_grade,grade
 // `rank` is the crack's grade, or else its previous one. `line` is the row as it's printed.
 pub data Row { status: Status, rank: Grade?, tunnel: Name, cm: Int, line: Text }
 
-// The reports are in order of their runs' labels.
-pub fn of(reports: [Report]) -> List<Row> {
+// The reports are in order of their runs' labels. `unsettled` has the tunnels with a waiting run.
+pub fn of(reports: [Report], unsettled: Set<Name>) -> List<Row> {
   seen = reports.map(report => Sightings.of(report))
   joining.join(reports)
-    .map(origins => row_for(origins, verdicts.status_of(origins, reports, seen), reports))
+    .map(
+      origins => row_for(origins, verdicts.status_of(origins, reports, seen, unsettled), reports)
+    )
     .sorted_by(row => (-(row.rank else 0), row.tunnel[..], row.cm, row.line[..]))
     .sorted_by(row => row.status.priority)
 }

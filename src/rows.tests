@@ -2,9 +2,9 @@ import ./observations { Hour }
 import ./report { Warning }
 import ./samples { gone, matched, new_crack, report_of, unseen }
 
-fn lines(reports: [Report]) -> List<Text> { of(reports).map(row => row.line) }
+fn lines(reports: [Report]) -> List<Text> { of(reports, Set()).map(row => row.line) }
 
-fn statuses(reports: [Report]) -> List<Status> { of(reports).map(row => row.status) }
+fn statuses(reports: [Report]) -> List<Status> { of(reports, Set()).map(row => row.status) }
 
 const run_a = "t.2027-01-07.a.upstream"
 const run_b = "t.2027-01-07.b.downstream"
@@ -131,7 +131,7 @@ test "a crack isn't gone on the word of a report that didn't cover it" {
 
 // Each row's distance, and then its sightings as RUN#SEQ.
 fn joined(reports: [Report]) -> List<Text> {
-  of(reports).map(row => {
+  of(reports, Set()).map(row => {
     seen_in = row.line.split(',').get(8) else ""
     names = seen_in.replace("2027-01-07.", "").replace(".upstream", "").replace(".downstream", "")
     "{row.cm} {names}"

@@ -1,6 +1,6 @@
 // Gives a crack one status, from what each of its reports says.
 import ./joining { Origin }
-import ./observations { Hour }
+import ./observations { Hour, Name }
 import ./pairing
 import ./report { Finding, Report, Status }
 import ./spans
@@ -31,11 +31,17 @@ fn Sightings.has_lookalike(self, crack: Finding) -> Bool {
 }
 
 // `origins` are the crack's findings, and `seen` has each report's sightings.
-pub fn status_of(origins: [Origin], reports: [Report], seen: [Sightings]) -> Status {
+pub fn status_of(
+  origins: [Origin],
+  reports: [Report],
+  seen: [Sightings],
+  unsettled: Set<Name>,
+) -> Status {
   for status in [Status.new, :worse, :no_worse] {
     if origins.any(origin => origin.finding_in(reports).status == status) { return status }
   }
 
+  if unsettled.has(reports[origins[0].report].survey.tunnel) { return :unseen }
   is_gone = origins.any(origin => calls_gone(origin, reports)) and origins.all(origin => {
     calls_gone(origin, reports) or not seen[origin.report].has_lookalike(origin.finding_in(reports))
   })

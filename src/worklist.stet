@@ -1,17 +1,69 @@
 // Prints one CSV of the cracks in the saved reports. It only reads, so the worker may be running.
+import error
 import io
 import time
 import ./observations { RunId }
 import ./outbox { Outbox, Shelf }
 import ./report { Report }
+import ./reporting { ReportFile, Source }
 import ./rows
+import ./surveys { Survey }
 
-pub fn print(out: Outbox, since: time.Date?) {
-  reports = runs_on(:reports, out, since).filter_map(run => out.load<Report>(:reports, run.label()))
-  lines = rows.of(reports).map(row => "{row.line}\n")
+// Returns false if any run is waiting. Fails, with nothing printed, if a folder can't be read.
+pub fn print(out: Outbox, since: time.Date?) -> Bool {
+  Saved { reports, waiting } = read_runs(out, since)
+  for run, reason in waiting { Log.line("WAITING {run.label()}: {reason}") }
+
+  unsettled = Set.of(waiting.map((run, _) => run.tunnel))
+  lines = rows.of(reports, unsettled).map(row => "{row.line}\n")
   io.write_stdout("{rows.header}\n{lines.join("")}")
+  waiting.is_empty()
+}
+
+// `waiting` has the runs whose latest version may not be in `reports`, and why.
+data Saved { reports: List<Report>, waiting: Map<RunId, LogLine> }
+
+fn read_runs(out: Outbox, since: time.Date?) -> Saved {
+  var reports = List<Report>(), sources = Map<RunId, Source>(), waiting = Map<RunId, LogLine>()
+  for run in runs_on(:reports, out, since) {
+    file = load_report(run, out) catch e {
+      waiting[run] = "its report is damaged: {e}"
+      continue
+    }
+
+    ReportFile { report, survey_sha256 } = file else continue  // Someone has just deleted it.
+    sources[run] = Source { observations: report.value.observations, survey_sha256 }
+    reports.push(report.value)
+  }
+
+  // The surveys are listed and read last, so that none which the worker saved before one of those
+  // reports can be missed.
+  for run in runs_on(:surveys, out, since) {
+    if waiting.has(run) { continue }
+    is_behind = lacks_report(run, sources.get(run), out) catch e {
+      waiting[run] = "its survey is damaged: {e}"
+      continue
+    }
+
+    if is_behind { waiting[run] = "its survey's latest version has no report" }
+  }
+
+  Saved { reports, waiting }
 }
 
 fn runs_on(shelf: Shelf, out: Outbox, since: time.Date?) -> List<RunId> {
   out.runs(shelf).filter(run => run.date >= (since else run.date))
+}
+
+fn load_report(run: RunId, out: Outbox) -> ReportFile? {
+  file = try out.load<ReportFile>(:reports, run.label())
+  if file.report.value.survey != run { fail error.other("it's of another run") }
+  file
+}
+
+// `source` is what the run's report was made from, if it has one.
+fn lacks_report(run: RunId, source: Source?, out: Outbox) -> Bool {
+  survey = out.load<Survey>(:surveys, run.label()) else return false  // It's just been deleted.
+  if survey.id != run { fail error.other("it's of another run") }
+  not (source is some(reported) and reported.is_of(survey))
 }
