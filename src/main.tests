@@ -15,20 +15,24 @@ import server/scenarios {
 
 with scenarios
 
-// The archive knows one tunnel, which is 20 m long and has two cracks.
+// The archive knows two tunnels. Most tests use fleet, which is 20 m long and has two cracks.
 data FakeArchive {}
 
 const fleet = `{"tunnel":"fleet","date":"2025-06-01","length_cm":2000,"joints":[500,1500],`
   + `"side_pipes":[{"cm":1000,"clock":3}],`
   + `"cracks":[{"id":"c1","cm":200,"grade":1},{"id":"c2","cm":1700,"grade":2}]}`
 
+const effra = `{"tunnel":"effra","date":"2025-06-01","length_cm":3000,`
+  + `"joints":[500,1000,1500,2000,2500],"side_pipes":[{"cm":700,"clock":2},{"cm":1720,"clock":3}],`
+  + `"cracks":[{"id":"B","cm":1250,"grade":1,"clock":12}]}`
+
 FakeArchive is Peers {
   fn respond(self, request: PeerRequest) -> FakeResponse {
-    if request.route is ["GET", "tunnels", "fleet", "previous"] {
-      return FakeResponse { body: fleet }
+    match request.route {
+      ["GET", "tunnels", "fleet", "previous"] => FakeResponse { body: fleet }
+      ["GET", "tunnels", "effra", "previous"] => FakeResponse { body: effra }
+      else => FakeResponse { status: 404 }
     }
-
-    FakeResponse { status: 404 }
   }
 }
 
@@ -1015,5 +1019,92 @@ test "a report that's copied to another run's name isn't taken for that run's" {
     result = run_worklist()
     expect result.exit_code == 1 and waiting_in(result) == [label("b")]
     expect result.stdout == whole_run_listing("unseen").stdout
+  })
+}
+
+// ## The worklist and the worker together
+
+test "an old crack with a lookalike 280 cm away is unseen, in its report and in the worklist" {
+  with_machine(() => {
+    lines = [
+      line("a", 1, 600, joint),
+      line("a", 2, 800, `"side_pipe","clock":2`),
+      line("a", 3, 1100, joint),
+      line("a", 4, 1600, joint),
+      line("a", 5, 1630, `"crack","grade":2,"clock":12`),
+      line("a", 6, 1820, `"side_pipe","clock":3`),
+      line("a", 7, 2100, joint),
+      line("a", 8, 2600, joint),
+      line("a", 9, 3100, `"manhole"`),
+    ]
+
+    write_file("in/a.jsonl", lines.join("").replace("fleet", "effra"))
+    expect run_command("{worker()} --once").exit_code == 0
+    expect run_worklist() == listing("""
+      new,effra,,1530,upstream,12,,2,2027-01-07.a.upstream#5,
+      unseen,effra,B,1250,upstream,12,1,,,
+      """)
+  })
+}
+
+// In this run, c2 is still there.
+fn second_opinion() -> Text {
+  lines = whole_run("b")
+  lines[..4].join("") + line("b", 5, 1790, `"crack","grade":2`) + line("b", 6, 2090, `"manhole"`)
+}
+
+test "while the worker runs, the worklist holds a gone back until the next run is reported" {
+  with_machine(() => {
+    _ = start_command(worker())
+    write_file("in/a.jsonl", whole_run("a").join(""))
+    expect becomes_true(2s, () => verdict("a") == "c1 worse, c2 gone")
+    expect run_worklist() == whole_run_listing("gone")
+
+    write_file("in/b.jsonl", whole_run("b")[..2].join(""))
+    expect becomes_true(2s, () => saved("b").size == 2)
+    result = run_worklist()
+    expect result.exit_code == 1 and waiting_in(result) == [label("b")]
+    expect result.stdout == whole_run_listing("unseen").stdout
+
+    write_file("in/b.jsonl", second_opinion())
+    expect becomes_true(2s, () => verdict("b") == "c1 worse, c2 no_worse")
+    expect run_worklist() == listing("""
+      worse,fleet,c1,200,upstream,,1,4,2027-01-07.a.upstream#1 2027-01-07.b.upstream#1,
+      no_worse,fleet,c2,1700,upstream,,2,2,2027-01-07.b.upstream#5,
+      """)
+  })
+}
+
+// Run b's survey is saved before run a's, so there's never a time when c2 should be gone.
+test "whatever fails, worklists that are made as the worker saves don't call a seen crack gone" {
+  with_machine(() => {
+    write_file("out/notes.txt", "")
+    write_file("in/b.jsonl", second_opinion())
+    simulate(() => {
+      _ = start_command("{worker()} --archive-timeout 10s")
+      _ = tasks.map_index(3, reader => {
+        if reader == 0 and becomes_true(1s, () => saved("b").size == 6) {
+          write_file("in/a.jsonl", whole_run("a").join(""))
+        }
+
+        for _ in 0..4 {
+          expect not run_command("--worklist --out out").stdout.contains("gone")
+          wait(100ms)
+        }
+      })
+    })
+  })
+}
+
+test "whatever fails, a worklist that exits with 0 is whole, and no other has a wrong gone" {
+  with_machine(() => {
+    write_file("in/b.jsonl", second_opinion())
+    report_on_whole_run()
+    whole = run_worklist()
+    expect whole.exit_code == 0 and whole.stdout.contains("no_worse,fleet,c2")
+
+    result = simulate(() => run_command("--worklist --out out"))
+    expect if result.exit_code == 0 { result == whole } else { not result.stdout.contains("gone") }
+    expect result.exit_code != 1 or not waiting_in(result).is_empty()
   })
 }
