@@ -31,20 +31,85 @@ type Joinable { by_cm: Map<i128, Map<Hour?, List<Origin>>> = Map() }
 
 // Returns each crack's findings, in the order of the reports.
 pub fn join(reports: [Report]) -> List<List<Origin>> {
+  // Each finding is of just one crack, and no crack has two from one report.
+  claim every origin: Origin {
+    result.count(crack => crack.has(origin)) == if origin.is_in(reports) { 1 } else { 0 }
+  }
+
+  claim every crack in result { crack.size > 0 and has_one_per_report(crack) }
+  claim every crack in result {
+    every origin in crack { origin.is_in(reports) }
+  }
+
   var cracks = Map<Identity, List<Origin>>(), groups = Map<Group, Joinable>()
   for at, report in reports {
+    invariant every _, joinable in groups { joinable.is_before(at) }
+    invariant every origin: Origin {
+      cracks.values().count(crack => crack.has(origin))
+        == if origin.is_in(reports) and origin.report < at { 1 } else { 0 }
+    }
+
+    invariant every _, crack in cracks {
+      crack.size > 0
+        and has_one_per_report(crack)
+        and every origin in crack { origin.is_in(reports) and origin.report < at }
+    }
+
     partners = if places_new_cracks_well(report) {
       groups.get_or_insert(group_of(report), Joinable {}).join(report.findings, at)
     } else {
       List<Origin?>.filled(report.findings.size, none)
     }
 
-    for i, identity in identify(report, at, partners) {
-      cracks.get_or_insert(identity, []).push(Origin { report: at, finding: i })
-    }
+    add_findings(edit cracks, identify(report, at, partners), at)
   }
 
   cracks.values()
+}
+
+fn add_findings(edit cracks: Map<Identity, List<Origin>>, identities: [Identity], at: Size) {
+  proved require are_distinct(identities)
+  proved require every _, crack in cracks {
+    crack.size > 0 and has_one_per_report(crack) and every origin in crack { origin.report < at }
+  }
+
+  claim every origin: Origin {
+    cracks.values().count(crack => crack.has(origin))
+      == (old cracks).values().count(crack => crack.has(origin))
+        + if origin.report == at and origin.finding < identities.size { 1 } else { 0 }
+  }
+
+  claim every _, crack in cracks { crack.size > 0 and has_one_per_report(crack) }
+  claim every identity, crack in cracks {
+    every origin in crack {
+      if origin.report == at {
+        origin.finding < identities.size and identities[origin.finding] == identity
+      } else {
+        (old cracks).get(identity) is some(before) and before.has(origin)
+      }
+    }
+  }
+
+  for i, identity in identities {
+    invariant every origin: Origin {
+      cracks.values().count(crack => crack.has(origin))
+        == (old cracks).values().count(crack => crack.has(origin))
+          + if origin.report == at and origin.finding < i { 1 } else { 0 }
+    }
+
+    invariant every _, crack in cracks { crack.size > 0 and has_one_per_report(crack) }
+    invariant every key, crack in cracks {
+      every origin in crack {
+        if origin.report == at {
+          origin.finding < i and identities[origin.finding] == key
+        } else {
+          (old cracks).get(key) is some(before) and before.has(origin)
+        }
+      }
+    }
+
+    cracks.get_or_insert(identity, []).push(Origin { report: at, finding: i })
+  }
 }
 
 fn places_new_cracks_well(report: Report) -> Bool {
@@ -52,8 +117,19 @@ fn places_new_cracks_well(report: Report) -> Bool {
 }
 
 fn identify(report: Report, at: Size, partners: [Origin?]) -> List<Identity> {
+  proved require partners.size == report.findings.size and are_earlier_and_distinct(partners, at)
+  claim result.size == report.findings.size and are_distinct(result)
+
   var identities = List<Identity>(), times_listed = Map<OldCrack, Size>()
   for i, finding in report.findings {
+    invariant identities.size == i and are_distinct(identities)
+    invariant every j, identity in identities {
+      match identity {
+        :known(crack, twin) => twin < (times_listed.get(crack) else 0)
+        :new(first) => first == (partners[j] else Origin { report: at, finding: j })
+      }
+    }
+
     if finding.status is :new {
       identities.push(:new(partners[i] else Origin { report: at, finding: i }))
     } else {
@@ -81,8 +157,14 @@ fn old_crack(finding: Finding, report: Report) -> OldCrack {
 // Returns the earlier crack that each of a report's findings joins, if any. The new ones that join
 // none become joinable themselves.
 fn Joinable.join(edit self, findings: [Finding], at: Size) -> List<Origin?> {
+  proved require @is_before(at)
+  claim @is_before(at + 1)
+  claim result.size == findings.size and are_earlier_and_distinct(result, at)
+
   partners = @partners_for(findings)
   for i, finding in findings {
+    invariant @is_before(at + 1)
+
     if finding.status is :new and partners[i] is none {
       edit by_clock = @by_cm.get_or_insert(finding.cm, Map())
       by_clock.get_or_insert(finding.clock, []).push(Origin { report: at, finding: i })
@@ -95,9 +177,30 @@ fn Joinable.join(edit self, findings: [Finding], at: Size) -> List<Origin?> {
 // This gives the same pairs as sorting all the possible ones by distance, earlier crack and finding
 // would, but its time doesn't depend on how crowded the cracks are.
 fn Joinable.partners_for(self, findings: [Finding]) -> List<Origin?> {
+  claim result.size == findings.size
+  claim every at: Size {
+    if @is_before(at) { are_earlier_and_distinct(result, at) }
+  }
+
   var partners = List<Origin?>.filled(findings.size, none), taken = Set<Origin>()
   for distance in 0..=tolerance_cm {
+    invariant every at: Size {
+      if @is_before(at) { are_earlier_and_distinct(partners, at) }
+    }
+
+    invariant every each in partners {
+      if each is some(crack) { taken.has(crack) }
+    }
+
     for i, finding in findings {
+      invariant every at: Size {
+        if @is_before(at) { are_earlier_and_distinct(partners, at) }
+      }
+
+      invariant every each in partners {
+        if each is some(crack) { taken.has(crack) }
+      }
+
       if finding.status is not :new or partners[i] is not none { continue }
       partner = @first_free(finding, distance, taken) else continue
       partners[i] = partner
@@ -110,6 +213,12 @@ fn Joinable.partners_for(self, findings: [Finding]) -> List<Origin?> {
 
 // The earliest crack that isn't taken, and is on the finding's wall, just this far from it.
 fn Joinable.first_free(self, finding: Finding, distance: Int, taken: Set<Origin>) -> Origin? {
+  claim if result is some(crack) {
+    not taken.has(crack) and every at: Size {
+      if @is_before(at) { crack.report < at }
+    }
+  }
+
   var free = List<Origin>()
   for cm in [i128(finding.cm) - distance, i128(finding.cm) + distance] {
     for clock, cracks in @by_cm.get(cm) else continue {
@@ -120,4 +229,44 @@ fn Joinable.first_free(self, finding: Finding, distance: Int, taken: Set<Origin>
   }
 
   free.min_by(crack => (crack.report, crack.finding))
+}
+
+// ## For the claims
+
+pub spec fn Origin.is_in(self, reports: [Report]) -> Bool {
+  @report < reports.size and @finding < reports[@report].findings.size
+}
+
+pub spec fn has_one_per_report(origins: [Origin]) -> Bool {
+  every i, first in origins {
+    every j, second in origins {
+      if first.report == second.report { i == j }
+    }
+  }
+}
+
+spec fn are_distinct(identities: [Identity]) -> Bool {
+  every i, first in identities {
+    every j, second in identities {
+      if first == second { i == j }
+    }
+  }
+}
+
+spec fn are_earlier_and_distinct(partners: [Origin?], at: Int) -> Bool {
+  every i, first in partners {
+    if first is some(crack) {
+      crack.report < at and every j, second in partners {
+        if first == second { i == j }
+      }
+    }
+  }
+}
+
+spec fn Joinable.is_before(self, at: Int) -> Bool {
+  every _, by_clock in @by_cm {
+    every _, cracks in by_clock {
+      every crack in cracks { crack.report < at }
+    }
+  }
 }

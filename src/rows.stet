@@ -7,21 +7,67 @@ import ./verdicts { Sightings }
 pub const header = "status,tunnel,id,cm,measured_from,clock,previous_grade,grade,seen_in,warnings"
 
 // `rank` is the crack's grade, or else its previous one. `line` is the row as it's printed.
-pub data Row { status: Status, rank: Grade?, tunnel: Name, cm: Int, line: Text }
+pub data Row {
+  status: Status,
+  rank: Grade?,
+  tunnel: Name,
+  cm: Int,
+  line: Text,
+  origins: List<Origin>,
+}
 
 // The reports are in order of their runs' labels. `unsettled` has the tunnels with a waiting run.
 pub fn of(reports: [Report], unsettled: Set<Name>) -> List<Row> {
+  // Every finding is in exactly one row, and no row has two from one report.
+  claim every origin: Origin {
+    result.count(row => row.origins.has(origin)) == if origin.is_in(reports) { 1 } else { 0 }
+  }
+
+  claim every row in result {
+    row.origins.size > 0 and joining.has_one_per_report(row.origins)
+  }
+
+  // A row is worse just when one of its findings is, and those rows come first.
+  claim every row in result {
+    (row.status is :worse) == verdicts.any_says(:worse, row.origins, reports)
+  }
+
+  claim every i in 1..result.size {
+    if result[i].status is :worse { result[i - 1].status is :worse }
+  }
+
   seen = reports.map(report => Sightings.of(report))
-  joining.join(reports)
-    .map(
-      origins => row_for(origins, verdicts.status_of(origins, reports, seen, unsettled), reports)
-    )
+  cracks = joining.join(reports)
+  rows = cracks.map(origins => {
+    row_for(origins, verdicts.status_of(origins, reports, seen, unsettled), reports)
+  })
+
+  prove every origin: Origin {
+    rows.count(row => row.origins.has(origin)) == cracks.count(crack => crack.has(origin))
+  }
+
+  by_priority(rows)
+}
+
+fn by_priority(rows: [Row]) -> List<Row> {
+  claim every row in result { rows.has(row) }
+  claim every origin: Origin {
+    result.count(row => row.origins.has(origin)) == rows.count(row => row.origins.has(origin))
+  }
+
+  claim every i in 1..result.size {
+    if result[i].status is :worse { result[i - 1].status is :worse }
+  }
+
+  rows
     .sorted_by(row => (-(row.rank else 0), row.tunnel[..], row.cm, row.line[..]))
     .sorted_by(row => row.status.priority)
 }
 
 // The first of the findings says where the crack is.
 fn row_for(origins: [Origin], status: Status, reports: [Report]) -> Row {
+  claim result.origins == origins and result.status == status
+
   Report { survey, measured_from, .. } = reports[origins[0].report]
   Finding { id, cm, clock, previous_grade, .. } = origins[0].finding_in(reports)
   grade = origins.filter_map(origin => origin.finding_in(reports).grade).max()
@@ -45,7 +91,14 @@ fn row_for(origins: [Origin], status: Status, reports: [Report]) -> Row {
     warnings.map(warning => warning.name).sorted().join(" "),
   ]
 
-  Row { status, rank: grade else previous_grade, tunnel: survey.tunnel, cm, line: cells.join(",") }
+  Row {
+    status,
+    rank: grade else previous_grade,
+    tunnel: survey.tunnel,
+    cm,
+    line: cells.join(","),
+    origins,
+  }
 }
 
 const needs_quotes = ascii_set(",\"\r\n")

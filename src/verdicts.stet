@@ -37,7 +37,9 @@ pub fn status_of(
   seen: [Sightings],
   unsettled: Set<Name>,
 ) -> Status {
-  for status in [Status.new, :worse, :no_worse] {
+  claim (result is :worse) == any_says(:worse, origins, reports)
+
+  for status in [Status.worse, :no_worse, :new] {
     if origins.any(origin => origin.finding_in(reports).status == status) { return status }
   }
 
@@ -53,4 +55,10 @@ pub fn status_of(
 fn calls_gone(origin: Origin, reports: [Report]) -> Bool {
   finding = origin.finding_in(reports)
   finding.status is :gone and spans.include(reports[origin.report].covered, finding.cm)
+}
+
+pub spec fn any_says(status: Status, origins: [Origin], reports: [Report]) -> Bool {
+  any origin in origins {
+    origin.is_in(reports) and origin.finding_in(reports).status == status
+  }
 }
