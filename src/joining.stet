@@ -41,6 +41,15 @@ pub fn join(reports: [Report]) -> List<List<Origin>> {
     every origin in crack { origin.is_in(reports) }
   }
 
+  // The findings of one old crack in joined reports are all together, unless it has a twin.
+  claim every crack in result {
+    every first in crack {
+      every other: Origin {
+        if are_surely_one(first, other, reports) { crack.has(other) }
+      }
+    }
+  }
+
   var cracks = Map<Identity, List<Origin>>(), groups = Map<Group, Joinable>()
   for at, report in reports {
     invariant every _, joinable in groups { joinable.is_before(at) }
@@ -53,6 +62,16 @@ pub fn join(reports: [Report]) -> List<List<Origin>> {
       crack.size > 0
         and has_one_per_report(crack)
         and every origin in crack { origin.is_in(reports) and origin.report < at }
+    }
+
+    invariant every identity, crack in cracks {
+      every origin in crack { fits(identity, origin, reports) }
+    }
+
+    invariant every origin: Origin {
+      if is_lone_old_crack(origin, reports) and origin.report < at {
+        cracks.get(lone_identity(origin, reports)) is some(crack) and crack.has(origin)
+      }
     }
 
     partners = if places_new_cracks_well(report) {
@@ -90,7 +109,23 @@ fn add_findings(edit cracks: Map<Identity, List<Origin>>, identities: [Identity]
     }
   }
 
+  claim every identity, before in old cracks {
+    cracks.get(identity) is some(crack) and every origin in before { crack.has(origin) }
+  }
+
+  claim every j, key in identities {
+    cracks.get(key) is some(crack) and crack.has(Origin { report: at, finding: j })
+  }
+
   for i, identity in identities {
+    invariant every key, before in old cracks {
+      cracks.get(key) is some(crack) and every origin in before { crack.has(origin) }
+    }
+
+    invariant every j in 0..i {
+      cracks.get(identities[j]) is some(crack) and crack.has(Origin { report: at, finding: j })
+    }
+
     invariant every origin: Origin {
       cracks.values().count(crack => crack.has(origin))
         == (old cracks).values().count(crack => crack.has(origin))
@@ -119,6 +154,9 @@ fn places_new_cracks_well(report: Report) -> Bool {
 fn identify(report: Report, at: Size, partners: [Origin?]) -> List<Identity> {
   proved require partners.size == report.findings.size and are_earlier_and_distinct(partners, at)
   claim result.size == report.findings.size and are_distinct(result)
+  claim every i, finding in report.findings {
+    if is_lone(i, report) { result[i] == :known(old_crack(finding, report), 0) }
+  }
 
   var identities = List<Identity>(), times_listed = Map<OldCrack, Size>()
   for i, finding in report.findings {
@@ -128,6 +166,16 @@ fn identify(report: Report, at: Size, partners: [Origin?]) -> List<Identity> {
         :known(crack, twin) => twin < (times_listed.get(crack) else 0)
         :new(first) => first == (partners[j] else Origin { report: at, finding: j })
       }
+    }
+
+    invariant every j in 0..i {
+      if is_lone(j, report) {
+        identities[j] == :known(old_crack(report.findings[j], report), 0)
+      }
+    }
+
+    invariant every crack, _ in times_listed {
+      any j in 0..i { old_crack(report.findings[j], report) == crack }
     }
 
     if finding.status is :new {
@@ -243,6 +291,39 @@ pub spec fn has_one_per_report(origins: [Origin]) -> Bool {
       if first.report == second.report { i == j }
     }
   }
+}
+
+// Whether two findings, in joined reports, are of the same old crack, and neither has a twin.
+pub spec fn are_surely_one(a: Origin, b: Origin, reports: [Report]) -> Bool {
+  is_lone_old_crack(a, reports)
+    and is_lone_old_crack(b, reports)
+    and reports[a.report].survey.tunnel == reports[b.report].survey.tunnel
+    and reports[a.report].compared_with == reports[b.report].compared_with
+    and have_same_details(a.finding_in(reports), b.finding_in(reports))
+}
+
+spec fn have_same_details(a: Finding, b: Finding) -> Bool {
+  a.id == b.id and a.cm == b.cm and a.clock == b.clock and a.previous_grade == b.previous_grade
+}
+
+spec fn is_lone(at: Int, report: Report) -> Bool {
+  0 <= at < report.findings.size
+    and report.findings[at].status is not :new
+    and every i, other in report.findings {
+      if have_same_details(other, report.findings[at]) { i == at }
+    }
+}
+
+spec fn is_lone_old_crack(origin: Origin, reports: [Report]) -> Bool {
+  origin.is_in(reports) and is_lone(origin.finding, reports[origin.report])
+}
+
+spec fn lone_identity(origin: Origin, reports: [Report]) -> Identity {
+  :known(old_crack(origin.finding_in(reports), reports[origin.report]), 0)
+}
+
+spec fn fits(identity: Identity, origin: Origin, reports: [Report]) -> Bool {
+  if is_lone_old_crack(origin, reports) { identity == lone_identity(origin, reports) }
 }
 
 spec fn are_distinct(identities: [Identity]) -> Bool {

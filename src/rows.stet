@@ -36,6 +36,22 @@ pub fn of(reports: [Report], unsettled: Set<Name>) -> List<Row> {
     if result[i].status is :worse { result[i - 1].status is :worse }
   }
 
+  // A crack is gone only if its row's findings allow it.
+  claim every row in result {
+    if row.status is :gone { verdicts.may_be_gone(row.origins, reports, unsettled) }
+  }
+
+  // No run that matched it can have been left out of that row.
+  claim every row in result {
+    every first in row.origins {
+      every other: Origin {
+        if row.status is :gone and joining.are_surely_one(first, other, reports) {
+          other.finding_in(reports).status is not (:worse | :no_worse)
+        }
+      }
+    }
+  }
+
   seen = reports.map(report => Sightings.of(report))
   cracks = joining.join(reports)
   rows = cracks.map(origins => {

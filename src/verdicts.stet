@@ -38,6 +38,7 @@ pub fn status_of(
   unsettled: Set<Name>,
 ) -> Status {
   claim (result is :worse) == any_says(:worse, origins, reports)
+  claim if result is :gone { may_be_gone(origins, reports, unsettled) }
 
   for status in [Status.worse, :no_worse, :new] {
     if origins.any(origin => origin.finding_in(reports).status == status) { return status }
@@ -61,4 +62,20 @@ pub spec fn any_says(status: Status, origins: [Origin], reports: [Report]) -> Bo
   any origin in origins {
     origin.is_in(reports) and origin.finding_in(reports).status == status
   }
+}
+
+// A run that covered the crack called it gone, none matched it, and its tunnel has no waiting run.
+pub spec fn may_be_gone(origins: [Origin], reports: [Report], unsettled: Set<Name>) -> Bool {
+  origins.size > 0
+    and origins[0].is_in(reports)
+    and not unsettled.has(reports[origins[0].report].survey.tunnel)
+    and not any_says(:worse, origins, reports)
+    and not any_says(:no_worse, origins, reports)
+    and any origin in origins {
+      origin.is_in(reports)
+        and origin.finding_in(reports).status is :gone
+        and any span in reports[origin.report].covered {
+          span.from_cm <= origin.finding_in(reports).cm <= span.to_cm
+        }
+    }
 }

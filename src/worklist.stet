@@ -11,6 +11,9 @@ import ./surveys { Survey }
 
 // Returns false if any run is waiting. Fails, with nothing printed, if a folder can't be read.
 pub fn print(out: Outbox, since: time.Date?) -> Bool {
+  claim never uses files except [files.read]
+  claim never uses network
+
   Saved { reports, waiting } = read_runs(out, since)
   for run, reason in waiting { Log.line("WAITING {run.label()}: {reason}") }
 
