@@ -53,20 +53,6 @@ pub fn join(reports: [Report]) -> List<List<Origin>> {
   var cracks = Map<Identity, List<Origin>>(), groups = Map<Group, Joinable>()
   for at, report in reports {
     invariant every _, joinable in groups { joinable.is_before(at) }
-    invariant every origin: Origin {
-      cracks.values().count(crack => crack.has(origin))
-        == if origin.is_in(reports) and origin.report < at { 1 } else { 0 }
-    }
-
-    invariant every _, crack in cracks {
-      crack.size > 0
-        and has_one_per_report(crack)
-        and every origin in crack { origin.is_in(reports) and origin.report < at }
-    }
-
-    invariant every identity, crack in cracks {
-      every origin in crack { fits(identity, origin, reports) }
-    }
 
     invariant every origin: Origin {
       if is_lone_old_crack(origin, reports) and origin.report < at {
@@ -241,14 +227,6 @@ fn Joinable.partners_for(self, findings: [Finding]) -> List<Origin?> {
     }
 
     for i, finding in findings {
-      invariant every at: Size {
-        if @is_before(at) { are_earlier_and_distinct(partners, at) }
-      }
-
-      invariant every each in partners {
-        if each is some(crack) { taken.has(crack) }
-      }
-
       if finding.status is not :new or partners[i] is not none { continue }
       partner = @first_free(finding, distance, taken) else continue
       partners[i] = partner
@@ -320,10 +298,6 @@ spec fn is_lone_old_crack(origin: Origin, reports: [Report]) -> Bool {
 
 spec fn lone_identity(origin: Origin, reports: [Report]) -> Identity {
   :known(old_crack(origin.finding_in(reports), reports[origin.report]), 0)
-}
-
-spec fn fits(identity: Identity, origin: Origin, reports: [Report]) -> Bool {
-  if is_lone_old_crack(origin, reports) { identity == lone_identity(origin, reports) }
 }
 
 spec fn are_distinct(identities: [Identity]) -> Bool {
