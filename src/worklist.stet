@@ -27,6 +27,10 @@ pub fn print(out: Outbox, since: time.Date?) -> Bool {
 data Saved { reports: List<Report>, waiting: Map<RunId, LogLine> }
 
 fn read_runs(out: Outbox, since: time.Date?) -> Saved {
+  // The surveys are listed and read last, so that none which the worker saved before one of the
+  // reports can be missed.
+  claim before load_report(_, _) { runs_on(shelf: :surveys) never called }
+
   var reports = List<Report>(), sources = Map<RunId, Source>(), waiting = Map<RunId, LogLine>()
   for run in runs_on(:reports, out, since) {
     file = load_report(run, out) catch e {
@@ -39,8 +43,6 @@ fn read_runs(out: Outbox, since: time.Date?) -> Saved {
     reports.push(report.value)
   }
 
-  // The surveys are listed and read last, so that none which the worker saved before one of those
-  // reports can be missed.
   for run in runs_on(:surveys, out, since) {
     if waiting.has(run) { continue }
     is_behind = lacks_report(run, sources.get(run), out) catch e {
