@@ -75,7 +75,8 @@ fn Reporter.bring_up_to_date(self, label: Str) -> Outcome {
 }
 
 // Older reports have no `survey_sha256`.
-pub data ReportFile is Json { report: Flat<Report>, survey_sha256: Text? }
+pub data ReportFile { report: Flat<Report>, survey_sha256: Text? }
+pub ReportFile is Json { is_saved = true }
 
 // The parts of a report's file that say which version of a survey it's of. The size isn't enough,
 // since a survey can be deleted and rebuilt, but older reports have nothing else.
