@@ -57,4 +57,4 @@
 - A run is waiting if its survey's latest version has no report, or either file is damaged. Each is named on standard error, its report is still listed if it can be read, its tunnel's `gone` rows become `unseen`, and the exit code is 1. A report whose survey was deleted is used as it stands.
 - A file counts as damaged if it can't be read, or holds another run than its name says. One whose name isn't `TUNNEL.DATE.RUN.ENTRY.json` is ignored.
 - Rows go by status as in reports, then by grade or else previous grade, highest first, and then by tunnel, `cm` and the row's text. Only a field with a comma, a quote or a line break is quoted.
-- A missing reports/ or surveys/ counts as empty. If one of them or the out folder can't be listed, or `--since` is bad or comes without `--worklist`, the exit code is 2 and there's no CSV.
+- A missing reports/ or surveys/ counts as empty. If one of them or the out folder can't be listed, or `--since` is bad or comes without `--worklist`, the exit code is 2 and there's no CSV. It's also 2 if standard output can't be written.

@@ -1,5 +1,5 @@
 # Sewer survey intake
-A worker that assembles camera crawlers' uploads into surveys, lines each one up with its tunnel's previous survey despite cable slips, and reports which cracks are worse, new, unseen or gone. A severe crack gets an alert as soon as its line arrives, whatever the archive and the log are doing.
+A worker that assembles camera crawlers' uploads into surveys, lines each one up with its tunnel's previous survey despite cable slips, and reports which cracks are worse, new, unseen or gone. A severe crack gets an alert as soon as its line arrives, whatever the archive and the log are doing. A worklist gives one answer for each crack, across all the runs and tunnels.
 
 ## Try it
     stet build
@@ -57,6 +57,27 @@ A similar crack is nearby if either the cable or the alignment puts it within th
 
 Its warnings are `incomplete` if part of the run is missing, `disputed` if two different observations have the same `seq`, `poorly_aligned` if too few landmarks matched, `end_unconfirmed` if they'd also fit a run from the other end, `wrong_end` in place of those two if a run from the other end would get neither and isn't disputed, and `no_earlier_survey`. With `disputed`, `poorly_aligned`, `wrong_end` or `no_earlier_survey`, nothing is covered or gone. With `end_unconfirmed`, a crack is gone only if it's gone whichever end the crawler went in at. With `wrong_end`, cracks are matched and placed from the other end, but file names, alerts and the report's `survey` keep the end that the crew named.
 
+## The worklist
+    tmp/main --worklist --out tmp/demo
+
+This prints one CSV of the saved reports. It needs no inbox or archive, changes nothing, and can be run while the worker is running. `--since DATE` ignores the runs dated before that day. After the demo, it prints:
+
+    status,tunnel,id,cm,measured_from,clock,previous_grade,grade,seen_in,warnings
+    worse,fleet-12,F12-2,1850,upstream,3,2,3,2027-01-07.a1.downstream#3,
+    new,fleet-12,,1295,upstream,12,,4,2027-01-07.a1.downstream#6,
+    unseen,fleet-12,F12-1,240,upstream,,2,,,
+    gone,fleet-12,F12-3,2700,upstream,12,1,,,
+
+`grade` is the highest that the row's runs saw, `seen_in` has each sighting's run and `seq`, and `warnings` has those of the row's reports. Rows go by status as in a report, and then by grade, highest first. An `id` is printed as the archive gave it, even one that a spreadsheet would take for a formula.
+
+A tunnel's runs are joined if they were compared with the same earlier survey, as when a blocked tunnel is crawled from both ends.
+- An old crack gets the first of `worse`, `no_worse`, `gone` and `unseen` that any run gives it. But it isn't gone if a run that calls it unseen saw a crack within 5 m of it, on the same part of the wall.
+- New cracks from different runs share a row if they're within 30 cm of its first, on the same part of the wall. Those in a `disputed`, `poorly_aligned` or `no_earlier_survey` report never do.
+
+A run is waiting if its survey's latest version has no report, or either file is damaged. It gets a `WAITING` line on standard error, and its tunnel's `gone` rows become `unseen`. Every report that can be read is still listed, and the exit code is 1. If a run is still waiting after the worker has been restarted, delete its damaged file and restart it again. An upload that isn't in a survey yet doesn't count.
+
+It exits with 2, and prints no CSV, if the folder can't be read or an option is wrong. It also does if the CSV can't be written in full.
+
 ## The log
 The log goes to standard error, and no work waits for it to be read. If nothing could be written for 10 s and 1 MiB is waiting, further lines are dropped, and a line in their place says how many. Otherwise none is, however slow the reader. Lines that are waiting are lost if the worker is killed, and `--once` doesn't exit until they're written.
 
@@ -74,6 +95,13 @@ These are about the report that's worked out from a survey and an earlier one, b
 - Every old crack is in the report just once, and so is every crack that the crawler saw, with its `seq` and grade. A finding has at most one of each, so no crack is matched twice.
 - A finding is called worse just when its grade is above its previous one, and those findings come first.
 
+These are about the worklist's rows, given the reports that were read and the tunnels that have a waiting run. Finding those, and writing a row as CSV, are only tested.
+- Every finding is in exactly one row, and no row has two from one report.
+- A row is worse just when one of its findings is, and those rows come first.
+- A row is gone only if one of its runs called it gone in a stretch that its report lists as covered, none of them matched it, and its tunnel has no waiting run.
+- Nor did any other joined run match that crack. Where a report lists two old cracks with all the same details, which is which is only tested.
+- The worklist changes no file, and never uses the network.
+
 And of the rest of the worker:
 - Merging observations into a survey loses none, makes up none and keeps none twice.
 - The job that raises alerts never uses the network. When it has dealt with an observation, a crack of grade 4 or 5 has had an alert saved or found, and nothing else has.
@@ -90,4 +118,6 @@ And of the rest of the worker:
 - What an alert says, that different cracks get different alerts, and that they go out promptly while the archive or the log is stuck.
 - That the log loses lines only while it's stuck, and counts them.
 - Saving surveys and reports, that a report is of its survey's latest version, crews uploading at once, and recovery from kills, power cuts, disk errors and a failing archive.
-- Size. A 100 km tunnel and 300 short ones take about 3 s together, and alerts take about 0.2 s meanwhile. Uploads are read one at a time, so one with 2 million lines or 10,000 severe cracks, readable or not, holds up other crews' alerts for about 4 s.
+- Which new cracks share a row, that different old cracks don't, that a row is ever gone, the 5 m rule, and the order of the rows after the worse ones. They're compared with a slow model.
+- Which runs are waiting, including while the worker saves files and the disk fails, and `--since`.
+- Size. A 100 km tunnel and 300 short ones take about 3 s together, and alerts take about 0.2 s meanwhile. Uploads are read one at a time, so one with 2 million lines or 10,000 severe cracks, readable or not, holds up other crews' alerts for about 4 s. A worklist of 2,000 reports, or of two with 200,000 findings each, takes under a second.
