@@ -1077,6 +1077,7 @@ test "while the worker runs, the worklist holds a gone back until the next run i
 
 // Run b's survey is saved before run a's, so there's never a time when c2 should be gone.
 test "whatever fails, worklists that are made as the worker saves don't call a seen crack gone" {
+  set_time_limit(120s)
   with_machine(() => {
     write_file("out/notes.txt", "")
     write_file("in/b.jsonl", second_opinion())
