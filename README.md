@@ -76,7 +76,7 @@ A tunnel's runs are joined if they were compared with the same earlier survey, a
 
 A run is waiting if its survey's latest version has no report, or either file is damaged. It gets a `WAITING` line on standard error, and its tunnel's `gone` rows become `unseen`. Every report that can be read is still listed, and the exit code is 1. If a run is still waiting after the worker has been restarted, delete its damaged file and restart it again. An upload that isn't in a survey yet doesn't count.
 
-It exits with 2, and prints no CSV, if the folder can't be read or an option is wrong. It also does if the CSV can't be written in full.
+It exits with 2, and prints no CSV, if the folder can't be read or an option is wrong. The code is also 2 if the CSV can't be written in full.
 
 ## The log
 The log goes to standard error, and no work waits for it to be read. If nothing could be written for 10 s and 1 MiB is waiting, further lines are dropped, and a line in their place says how many. Otherwise none is, however slow the reader. Lines that are waiting are lost if the worker is killed, and `--once` doesn't exit until they're written.
