@@ -1,8 +1,7 @@
 # Notes
 
 ## Open questions about the spec
-- **Which rows do twins share?** The archive may list two cracks with the same `id`, `cm`, `clock` and grade, and no row takes two findings from one report. The first that each report lists is taken to be one crack, and the second another.
-- **Does a run that `--since` ignores still hold back its tunnel?** It's taken not to. It isn't read, so it can't be waiting, and a crack that only it matched may be called gone.
+- **Should `--by-grade` put a worse crack after others of a higher grade?** Its ticket orders rows by grade, but doesn't lift rule 7, that worse cracks come first. So the rule is kept, and a crack that went from grade 1 to 2 is listed before an unchanged or new one of grade 5. If rule 7 is only meant for the usual order, worse cracks can go by grade among the rest.
 
 ## Rules that must always hold
 1. A defect is never called gone in a stretch that the crawler didn't cover.
@@ -13,6 +12,8 @@
 6. Every defect, old or new, is in the report, and the worsening ones come first.
 7. Every finding of every report that the worklist reads is in exactly one row, no row has two from one report, and worse cracks come first.
 8. The worklist calls a crack gone only if a run that covered it did, no joined run matched it, and none of its tunnel's runs is waiting.
+9. `--by-grade` changes only the order. The header, the rows, the waiting runs and the exit code are the same as without it.
+10. With `--by-grade`, no crack that may still be there is listed after one that's gone.
 
 ## Other rules
 - A tunnel's or a run's name is 1 to 64 letters, digits, hyphens or underscores. Distances and `seq` go up to a billion, and a reading may be negative.
@@ -49,12 +50,14 @@
 - Only one worker can use an out folder at a time.
 
 ### The worklist
-- `--worklist` prints one CSV of the saved reports. It changes nothing, takes no lock and ignores the worker's other options. `--since` ignores runs dated before its day.
+- `--worklist` prints one CSV of the saved reports. It changes nothing, takes no lock and ignores the worker's other options. A run dated before `--since` counts for nothing: it can't be waiting, and a crack that only it matched may be called gone.
 - A tunnel's reports with the same `compared_with` are joined, in order of their runs' names, `DATE.RUN.ENTRY`, compared by bytes. Two cracks are on the same wall if their clocks are within an hour, or either has none.
 - Old cracks with the same `id`, `cm`, `clock` and `previous_grade` share a row, whose status is the first of `worse`, `no_worse`, `gone` and `unseen` that any run gives it. But `gone` becomes `unseen` if a report that calls it `unseen` has a finding with a `seq` within 5 m, on the same wall.
+- Twins, which are old cracks that one report lists with all of those details the same, are paired across runs in the order listed.
 - A `gone` outside its own report's `covered`, which the worker never writes, counts as `unseen`.
 - A `new` crack joins an earlier run's `new` row within 30 cm, on the same wall. The nearest pairs go first, and ties go to the row made first and then the crack listed first. A row keeps its first crack's `cm` and `clock`. One in a `disputed`, `poorly_aligned` or `no_earlier_survey` report never shares a row.
 - A run is waiting if its survey's latest version has no report, or either file is damaged. Each is named on standard error, its report is still listed if it can be read, its tunnel's `gone` rows become `unseen`, and the exit code is 1. A report whose survey was deleted is used as it stands.
 - A file counts as damaged if it can't be read, or holds another run than its name says. One whose name isn't `TUNNEL.DATE.RUN.ENTRY.json` is ignored.
 - Rows go by status as in reports, then by grade or else previous grade, highest first, and then by tunnel, `cm` and the row's text. Only a field with a comma, a quote or a line break is quoted.
-- A missing reports/ or surveys/ counts as empty. If one of them or the out folder can't be listed, or `--since` is bad or comes without `--worklist`, the exit code is 2 and there's no CSV. It's also 2 if standard output can't be written.
+- With `--by-grade`, `worse` rows come first (rule 7) and rows printed as `gone` last. Each of those groups, and the rest between them, goes by grade or else previous grade, highest first, and then in the usual order. A row with neither grade, which the worker never writes, ends its group.
+- A missing reports/ or surveys/ counts as empty. If one of them or the out folder can't be listed, or `--since` is bad, or it or `--by-grade` comes without `--worklist`, the exit code is 2 and there's no CSV. It's also 2 if standard output can't be written.
