@@ -60,7 +60,7 @@ Its warnings are `incomplete` if part of the run is missing, `disputed` if two d
 ## The worklist
     tmp/main --worklist --out tmp/demo
 
-This prints one CSV of the saved reports. It needs no inbox or archive, changes nothing, and can be run while the worker is running. `--since DATE` ignores the runs dated before that day. After the demo, it prints:
+This prints one CSV of the saved reports. It needs no inbox or archive, changes nothing, and can be run while the worker is running. After the demo, it prints:
 
     status,tunnel,id,cm,measured_from,clock,previous_grade,grade,seen_in,warnings
     worse,fleet-12,F12-2,1850,upstream,3,2,3,2027-01-07.a1.downstream#3,
@@ -70,8 +70,10 @@ This prints one CSV of the saved reports. It needs no inbox or archive, changes 
 
 `grade` is the highest that the row's runs saw, `seen_in` has each sighting's run and `seq`, and `warnings` has those of the row's reports. Rows go by status as in a report, and then by grade, highest first. An `id` is printed as the archive gave it, even one that a spreadsheet would take for a formula.
 
+`--since DATE` ignores the runs dated before that day, such as one from before a repair. They count for nothing, so a crack that only such a run matched may then be called gone.
+
 A tunnel's runs are joined if they were compared with the same earlier survey, as when a blocked tunnel is crawled from both ends.
-- An old crack gets the first of `worse`, `no_worse`, `gone` and `unseen` that any run gives it. But it isn't gone if a run that calls it unseen saw a crack within 5 m of it, on the same part of the wall.
+- An old crack gets the first of `worse`, `no_worse`, `gone` and `unseen` that any run gives it. But it isn't gone if a run that calls it unseen saw a crack within 5 m of it, on the same part of the wall. If a report lists two old cracks with all the same details, they're paired across runs in the order listed.
 - New cracks from different runs share a row if they're within 30 cm of its first, on the same part of the wall. Those in a `disputed`, `poorly_aligned` or `no_earlier_survey` report never do.
 
 A run is waiting if its survey's latest version has no report, or either file is damaged. It gets a `WAITING` line on standard error, and its tunnel's `gone` rows become `unseen`. Every report that can be read is still listed, and the exit code is 1. If a run is still waiting after the worker has been restarted, delete its damaged file and restart it again. An upload that isn't in a survey yet doesn't count.
