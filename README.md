@@ -70,6 +70,8 @@ This prints one CSV of the saved reports. It needs no inbox or archive, changes 
 
 `grade` is the highest that the row's runs saw, `seen_in` has each sighting's run and `seq`, and `warnings` has those of the row's reports. Rows go by status as in a report, and then by grade, highest first. An `id` is printed as the archive gave it, even one that a spreadsheet would take for a formula.
 
+`--by-grade` changes only the order, for planning repairs. Rows go by `grade`, or by `previous_grade` if they have none, highest first, and then by status as in a report, tunnel, `cm` and text. But `worse` rows still come first, even before others of a higher grade, and `gone` rows come last, since they need no repair. Both are in their usual order.
+
 `--since DATE` ignores the runs dated before that day, such as one from before a repair. They count for nothing, so a crack that only such a run matched may then be called gone.
 
 A tunnel's runs are joined if they were compared with the same earlier survey, as when a blocked tunnel is crawled from both ends.

@@ -1,5 +1,5 @@
 // sewer-intake --inbox FOLDER --out FOLDER --archive URL [--once]
-// sewer-intake --worklist --out FOLDER [--since DATE]
+// sewer-intake --worklist --out FOLDER [--since DATE] [--by-grade]
 //
 // In the worker, three jobs run side by side: alerts, assembly and reporting. Only reporting calls
 // the archive, and neither of the others ever waits for it. None of them waits for the log.
@@ -28,8 +28,10 @@ data Options {
   once: Bool,                     // deal with what's there, and then exit
   worklist: Bool,                 // only print a CSV of the cracks in --out's reports
   since: time.Date?,              // leave runs before this day out of the worklist
+  by_grade: Bool,                 // order the worklist by grade, but worse first and gone last
 }
-  where worklist or inbox is not none, "--inbox is needed",
+  where worklist or not by_grade, "--by-grade is only for --worklist",
+    worklist or inbox is not none, "--inbox is needed",
     worklist or archive is not none, "--archive is needed",
     worklist or since is none, "--since is only for --worklist"
 
@@ -96,7 +98,8 @@ fn run_with_logbook(options: Options) -> u8 {
 fn main() -> u8 {
   options = cli.read<Options>("sewer-intake") catch e { return cli.report(e) }
   if options.worklist {
-    is_up_to_date = worklist.print(Outbox.at(options.out.path()), options.since) catch e {
+    out = Outbox.at(options.out.path())
+    is_up_to_date = worklist.print(out, options.since, options.by_grade) catch e {
       return io.report(2, "sewer-intake: {e}")
     }
 

@@ -1022,6 +1022,153 @@ test "a report that's copied to another run's name isn't taken for that run's" {
   })
 }
 
+// ## The worklist by grade
+
+test "--by-grade lifts a bad crack that's no worse, and puts a gone one last" {
+  with_machine(() => {
+    findings = [
+      matched("F1", 240, 3, (3, 5), 2),
+      new_crack(900, 12, 5, 4),
+      new_crack(400, 6, 3, 1),
+      unseen("F5", 2900, none, 3),
+      gone("F3", 1850, 9, 5),
+      matched("F2", 1200, 3, (5, 5), 8),
+      matched("F4", 2300, 12, (2, 2), 14),
+    ]
+
+    save_report(report_of("fleet-12.2027-01-07.a.upstream", findings, [:incomplete], (0, 2500)))
+    expect run_worklist("--by-grade") == listing("""
+      worse,fleet-12,F1,240,upstream,3,3,5,2027-01-07.a.upstream#2,incomplete
+      no_worse,fleet-12,F2,1200,upstream,3,5,5,2027-01-07.a.upstream#8,incomplete
+      new,fleet-12,,900,upstream,12,,4,2027-01-07.a.upstream#5,incomplete
+      unseen,fleet-12,F5,2900,upstream,,3,,,incomplete
+      no_worse,fleet-12,F4,2300,upstream,12,2,2,2027-01-07.a.upstream#14,incomplete
+      new,fleet-12,,400,upstream,6,,1,2027-01-07.a.upstream#3,incomplete
+      gone,fleet-12,F3,1850,upstream,9,5,,,incomplete
+      """)
+    expect run_worklist() == listing("""
+      worse,fleet-12,F1,240,upstream,3,3,5,2027-01-07.a.upstream#2,incomplete
+      new,fleet-12,,900,upstream,12,,4,2027-01-07.a.upstream#5,incomplete
+      new,fleet-12,,400,upstream,6,,1,2027-01-07.a.upstream#3,incomplete
+      unseen,fleet-12,F5,2900,upstream,,3,,,incomplete
+      gone,fleet-12,F3,1850,upstream,9,5,,,incomplete
+      no_worse,fleet-12,F2,1200,upstream,3,5,5,2027-01-07.a.upstream#8,incomplete
+      no_worse,fleet-12,F4,2300,upstream,12,2,2,2027-01-07.a.upstream#14,incomplete
+      """)
+  })
+}
+
+test "with --by-grade, rows of one grade go by status, tunnel, distance and text" {
+  with_machine(() => {
+    in_t = [
+      new_crack(1000, 12, 6, 3),
+      new_crack(1000, 6, 7, 3),
+      new_crack(90, 3, 1, 3),
+      unseen("T3", 2800, 9, 3),
+      gone("T2", 1800, 9, 1),
+      matched("T0", 50, 9, (4, 4), 2),
+      matched("T1", 500, 3, (5, 2), 4),
+    ]
+
+    in_u = [new_crack(2000, none, 9, 3), gone("U2", 700, 3, 2), matched("U1", 100, 12, (3, 3), 1)]
+    save_report(report_of("t.2027-01-07.a.upstream", in_t, [:incomplete], (0, 2500)))
+    save_report(report_of("U.2027-01-07.a.upstream", in_u))
+    expect run_worklist("--by-grade") == listing("""
+      no_worse,t,T0,50,upstream,9,4,4,2027-01-07.a.upstream#2,incomplete
+      new,U,,2000,upstream,,,3,2027-01-07.a.upstream#9,
+      new,t,,90,upstream,3,,3,2027-01-07.a.upstream#1,incomplete
+      new,t,,1000,upstream,12,,3,2027-01-07.a.upstream#6,incomplete
+      new,t,,1000,upstream,6,,3,2027-01-07.a.upstream#7,incomplete
+      unseen,t,T3,2800,upstream,9,3,,,incomplete
+      no_worse,U,U1,100,upstream,12,3,3,2027-01-07.a.upstream#1,
+      no_worse,t,T1,500,upstream,3,5,2,2027-01-07.a.upstream#4,incomplete
+      gone,U,U2,700,upstream,3,2,,,
+      gone,t,T2,1800,upstream,9,1,,,incomplete
+      """)
+  })
+}
+
+test "with --by-grade, worse cracks still come first, even before higher grades" {
+  with_machine(() => {
+    save_report(report_of("t.2027-01-07.a.upstream", [
+      matched("A", 100, 3, (5, 5), 1),
+      matched("B", 200, 3, (1, 2), 2),
+      matched("C", 300, 3, (2, 3), 3),
+      new_crack(400, 3, 4, 4),
+    ]))
+    expect run_worklist("--by-grade") == listing("""
+      worse,t,C,300,upstream,3,2,3,2027-01-07.a.upstream#3,
+      worse,t,B,200,upstream,3,1,2,2027-01-07.a.upstream#2,
+      no_worse,t,A,100,upstream,3,5,5,2027-01-07.a.upstream#1,
+      new,t,,400,upstream,3,,4,2027-01-07.a.upstream#4,
+      """)
+  })
+}
+
+test "--by-grade goes by the highest grade that the runs since --since saw" {
+  with_machine(() => {
+    save_report(report_of("t.2027-01-06.a.upstream", [
+      new_crack(1500, 12, 9, 2),
+      matched("A", 600, 3, (5, 5), 4),
+      matched("B", 2400, 9, (4, 2), 15),
+    ]))
+    save_report(report_of("t.2027-01-07.b.downstream", [
+      new_crack(1510, 12, 8, 3),
+      new_crack(200, 6, 18, 1),
+      gone("A", 600, 3, 5),
+      matched("B", 2400, 9, (4, 4), 3),
+    ]))
+
+    expect run_worklist("--by-grade") == listing("""
+      no_worse,t,A,600,upstream,3,5,5,2027-01-06.a.upstream#4,
+      no_worse,t,B,2400,upstream,9,4,4,2027-01-06.a.upstream#15 2027-01-07.b.downstream#3,
+      new,t,,1500,upstream,12,,3,2027-01-06.a.upstream#9 2027-01-07.b.downstream#8,
+      new,t,,200,upstream,6,,1,2027-01-07.b.downstream#18,
+      """)
+    expect run_worklist("--by-grade --since 2027-01-07") == listing("""
+      no_worse,t,B,2400,upstream,9,4,4,2027-01-07.b.downstream#3,
+      new,t,,1510,upstream,12,,3,2027-01-07.b.downstream#8,
+      new,t,,200,upstream,6,,1,2027-01-07.b.downstream#18,
+      gone,t,A,600,upstream,3,5,,,
+      """)
+  })
+}
+
+test "with --by-grade, a gone that a waiting run holds back goes by its previous grade" {
+  with_machine(() => {
+    in_t = [new_crack(2000, 6, 11, 2), gone("A", 800, 12, 4)]
+    in_u = [gone("B", 300, 3, 5), matched("C", 1700, 9, (3, 3), 10)]
+    save_report(report_of("t.2027-01-07.a.upstream", in_t))
+    save_report(report_of("u.2027-01-07.a.upstream", in_u))
+    write_file("out/reports/t.2027-01-07.b.downstream.json", `{"survey":{"tunnel":"t",`)
+
+    result = run_worklist("--by-grade")
+    expect result.exit_code == 1 and waiting_in(result) == ["t.2027-01-07.b.downstream"]
+    expect result.stdout
+      == listing("""
+        unseen,t,A,800,upstream,12,4,,,
+        no_worse,u,C,1700,upstream,9,3,3,2027-01-07.a.upstream#10,
+        new,t,,2000,upstream,6,,2,2027-01-07.a.upstream#11,
+        gone,u,B,300,upstream,3,5,,,
+        """).stdout
+
+    usual = run_worklist()
+    expect result == CommandResult { ..usual, stdout: result.stdout }
+    expect result.stdout.lines().sorted() == usual.stdout.lines().sorted()
+  })
+}
+
+test "--by-grade needs --worklist, and starts no worker" {
+  with_machine(() => {
+    write_file("in/a.jsonl", each("\n", whole_run("a").join("")))
+    before = main_host().edit_disk(disk => disk.changes_tried)
+    stderr = "sewer-intake: --by-grade is only for --worklist (see --help)\n"
+    expect run_command("{each("{worker()} --once", worker(), "--out out")} --by-grade")
+      == CommandResult { exit_code: 2, stderr }
+    expect main_host().edit_disk(disk => disk.changes_tried) == before
+  })
+}
+
 // ## The worklist and the worker together
 
 test "an old crack with a lookalike 280 cm away is unseen, in its report and in the worklist" {

@@ -80,6 +80,18 @@ fn by_priority(rows: [Row]) -> List<Row> {
     .sorted_by(row => row.status.priority)
 }
 
+// Rows that tie stay in the order that `of` gave them: by status, tunnel, distance and text.
+pub fn sort_by_grade(edit rows: List<Row>) {
+  rows.sort_by(row => (tier(row.status), -(row.rank else 0)))
+}
+
+// Whatever their grades, worse cracks come first, as in every worklist, and gone ones last.
+table tier(status: Status) -> Int {
+  :worse                       => 1
+  :new or :unseen or :no_worse => 2
+  :gone                        => 3
+}
+
 // The first of the findings says where the crack is.
 fn row_for(origins: [Origin], status: Status, reports: [Report]) -> Row {
   claim result.origins == origins and result.status == status

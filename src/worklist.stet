@@ -10,7 +10,7 @@ import ./rows
 import ./surveys { Survey }
 
 // Returns false if any run is waiting. Fails, with nothing printed, if a folder can't be read.
-pub fn print(out: Outbox, since: time.Date?) -> Bool {
+pub fn print(out: Outbox, since: time.Date?, is_by_grade: Bool) -> Bool {
   claim never uses files except [files.read]
   claim never uses network
 
@@ -18,7 +18,10 @@ pub fn print(out: Outbox, since: time.Date?) -> Bool {
   for run, reason in waiting { Log.line("WAITING {run.label()}: {reason}") }
 
   unsettled = Set.of(waiting.map((run, _) => run.tunnel))
-  lines = rows.of(reports, unsettled).map(row => "{row.line}\n")
+  var listed = rows.of(reports, unsettled)
+  if is_by_grade { rows.sort_by_grade(edit listed) }
+
+  lines = listed.map(row => "{row.line}\n")
   io.write_stdout("{rows.header}\n{lines.join("")}")
   waiting.is_empty()
 }
