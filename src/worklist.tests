@@ -12,7 +12,7 @@ fn random_finding(edit rng: random.Rng, seq: Int) -> Finding {
   clock = pick<Hour?>(edit rng, [none, 12, 12, 1, 2])
   id = pick<Text>(edit rng, ["A", "A", "B"])
   old_cm = pick(edit rng, [100, 100, 600, 601])
-  grade: Grade = 1 + rng.below(3)
+  grade = pick<Grade>(edit rng, [1, 2, 3, 1, 2, 3, 4, 5])
   match rng.below(8) {
     0 => matched(id, old_cm, clock, (2, grade), seq)
     1 | 2 => gone(id, old_cm, clock, 2)
@@ -109,7 +109,7 @@ fn model_status(row: [Entry], waiting: [Text]) -> Status {
 
 fn shown(number: Int?) -> Text { number.map(n => "{n}") else "" }
 
-fn model(reports: [Report], waiting: [Text]) -> List<Text> {
+fn model(reports: [Report], waiting: [Text], is_by_grade: Bool) -> List<Text> {
   keyed = model_rows(reports).map(row => {
     Entry { report, finding } = row[0]
     status = model_status(row, waiting)
@@ -122,9 +122,12 @@ fn model(reports: [Report], waiting: [Text]) -> List<Text> {
       .map(warning => "{warning.name}")
       .sorted()
 
+    by_status = [Status.worse, :new, :unseen, :gone, :no_worse].find(status) else 9
+    by_grade = -(grade else finding.previous_grade else 9)
     (
-      [Status.worse, :new, :unseen, :gone, :no_worse].find(status) else 9,
-      -(grade else finding.previous_grade else 9),
+      is_by_grade and status is :gone,
+      status is not :worse,
+      if is_by_grade { (by_grade, by_status) } else { (by_status, by_grade) },
       report.survey.tunnel,
       finding.cm,
       "{status.name},{report.survey.tunnel},{finding.id else ""},{finding.cm},upstream,"
@@ -133,7 +136,7 @@ fn model(reports: [Report], waiting: [Text]) -> List<Text> {
     )
   })
 
-  keyed.sorted().map(key => key.4)
+  keyed.sorted().map(key => key.5)
 }
 
 test "the rows are the model's" (seed: u64) {
@@ -142,6 +145,9 @@ test "the rows are the model's" (seed: u64) {
     reports = random_reports(edit rng)
     waiting = pick<List<Text>>(edit rng, [[], [], ["t"], ["u"]])
     unsettled = Set.of(waiting.filter_map(tunnel => observations.Name.of(tunnel)))
-    expect rows.of(reports, unsettled).map(row => row.line) == model(reports, waiting)
+    var listed = rows.of(reports, unsettled)
+    expect listed.map(row => row.line) == model(reports, waiting, is_by_grade: false)
+    rows.sort_by_grade(edit listed)
+    expect listed.map(row => row.line) == model(reports, waiting, is_by_grade: true)
   }
 }
