@@ -45,14 +45,22 @@ def half(run, cracks, spacing):
     return [new(i + 1, i * spacing + run % 2 * 30) for i in range(cracks)] + olds
 
 
-def check(out, rows_of_each):
+def worklist(out, *options):
     start = time.monotonic()
-    command = [os.environ["PROGRAM"], "--worklist", "--out", out]
+    command = [os.environ["PROGRAM"], "--worklist", "--out", out, *options]
     result = subprocess.run(command, capture_output=True, text=True, timeout=60)
-    print(f"{out}: {time.monotonic() - start:.2f} s")
+    print(out, *options, f"took {time.monotonic() - start:.2f} s")
     assert (result.returncode, result.stderr) == (0, ""), result.stderr
-    counts = collections.Counter(row["status"] for row in csv.DictReader(io.StringIO(result.stdout)))
+    return list(csv.DictReader(io.StringIO(result.stdout)))
+
+
+def check(out, rows_of_each):
+    rows = worklist(out)
+    counts = collections.Counter(row["status"] for row in rows)
     assert counts == {"new": rows_of_each, "gone": rows_of_each}, counts
+
+    # With only new and gone cracks, the two orders are the same.
+    assert worklist(out, "--by-grade") == rows
 
 
 for number in range(2000):
@@ -67,3 +75,18 @@ for run in range(2):
     save("crowded", "t", f"r{run}", half(run, 100_000, 0))
 check("long", 100_000)
 check("crowded", 100_000)
+
+# Here the order by grade moves most of the rows.
+unchanged = [
+    {**old("no_worse", i, i * 100), "seq": 100_001 + i, "grade": 1 + i % 2} for i in range(100_000)
+]
+mended = [old("gone", 100_000 + i, i * 100) for i in range(100_000)]
+save("mixed", "t", "r", [new(i + 1, i * 100) for i in range(100_000)] + mended + unchanged)
+rows = worklist("mixed")
+assert len(rows) == 300_000
+assert worklist("mixed", "--by-grade") == [
+    row
+    for kind in [("no_worse", "2"), ("new", "1"), ("no_worse", "1"), ("gone", "")]
+    for row in rows
+    if (row["status"], row["grade"]) == kind
+]
