@@ -104,6 +104,7 @@ These are about the worklist's rows, given the reports that were read and the tu
 - A row is worse just when one of its findings is, and those rows come first.
 - A row is gone only if one of its runs called it gone in a stretch that its report lists as covered, none of them matched it, and its tunnel has no waiting run.
 - Nor did any other joined run match that crack. Where a report lists two old cracks with all the same details, which is which is only tested.
+- The sort for `--by-grade` keeps just the same rows. It puts the worse ones first, and no other row after one that's gone. Within those two groups and the rest between them, no row follows one of a lower grade. Which grade a row goes by is only tested.
 - The worklist changes no file, and never uses the network.
 
 And of the rest of the worker:
@@ -122,6 +123,7 @@ And of the rest of the worker:
 - What an alert says, that different cracks get different alerts, and that they go out promptly while the archive or the log is stuck.
 - That the log loses lines only while it's stuck, and counts them.
 - Saving surveys and reports, that a report is of its survey's latest version, crews uploading at once, and recovery from kills, power cuts, disk errors and a failing archive.
-- Which new cracks share a row, that different old cracks don't, that a row is ever gone, the 5 m rule, and the order of the rows after the worse ones. They're compared with a slow model.
+- Which new cracks share a row, that different old cracks don't, that a row is ever gone, the 5 m rule, the usual order of the rows after the worse ones, and how `--by-grade` orders rows of one grade. They're compared with a slow model.
 - Which runs are waiting, including while the worker saves files and the disk fails, and `--since`.
+- That `--by-grade` applies its sort, and leaves the header, the waiting runs and the exit code as they were.
 - Size. A 100 km tunnel and 300 short ones take about 3 s together, and alerts take about 0.2 s meanwhile. Uploads are read one at a time, so one with 2 million lines or 10,000 severe cracks, readable or not, holds up other crews' alerts for about 4 s. A worklist of 2,000 reports, or of two with 200,000 findings each, takes under a second.

@@ -82,6 +82,26 @@ fn by_priority(rows: [Row]) -> List<Row> {
 
 // Rows that tie stay in the order that `of` gave them: by status, tunnel, distance and text.
 pub fn sort_by_grade(edit rows: List<Row>) {
+  // Only the order changes.
+  claim is_permutation(rows, old rows)
+
+  // Worse cracks come first, and none that may still be there comes after one that's gone.
+  claim every i in 1..rows.size {
+    if rows[i].status is :worse { rows[i - 1].status is :worse }
+  }
+
+  claim every i in 1..rows.size {
+    if rows[i - 1].status is :gone { rows[i].status is :gone }
+  }
+
+  // Otherwise no row comes after one of a lower grade.
+  claim every i in 1..rows.size {
+    if (rows[i - 1].status is :worse) == (rows[i].status is :worse)
+        and (rows[i - 1].status is :gone) == (rows[i].status is :gone) {
+      (rows[i - 1].rank else 0) >= (rows[i].rank else 0)
+    }
+  }
+
   rows.sort_by(row => (tier(row.status), -(row.rank else 0)))
 }
 
