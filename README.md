@@ -88,29 +88,33 @@ The log goes to standard error, and no work waits for it to be read. If nothing 
 A full log can still stop the worker, alerts included, in two cases. One is a message that Stet's runtime writes for itself, such as the report of a panic. The other is a standard error that can't be opened again without blocking, as may happen with another user's pipe or terminal. A log file on a disk that hangs can stop it too.
 
 ## What's proved
-These are about the report that's worked out from a survey and an earlier one, before it's written as JSON.
+These are about the report that's worked out from a survey and an earlier one, before it's written as JSON. They know only what's in the survey. A crack that the crawler overlooked, or whose line hasn't arrived or can't be read, may be called gone, even if it got an alert.
 - A crack is called gone only in a stretch that the report lists as covered.
-- All through those stretches, the upload was unbroken and told of no break in the crawler's view, between two matched landmarks or the entry and one, and no two known landmarks in a row went unmatched. So a run that saw no landmarks covers nothing, in a tunnel with two or more joints or side pipes.
-- The crawler really did pass through those stretches, even if the landmarks were matched wrongly.
-- A crack that the crawler saw, within an hour of its old clock position, is never called gone, even if the landmarks or the cracks were matched wrongly.
-- Those last two assume that the cable is right to within 3 m plus 2% of the archive's distances, that a `manhole` that close to the far end is the far one, and that the crew named the right end. If the report warns of `end_unconfirmed`, they hold for either end. A tunnel whose landmarks are the same from both ends never has anything covered without that warning.
-- Nothing is covered or gone in a report that's `disputed`, `poorly_aligned` or `wrong_end`, or that has no earlier survey to compare with. A report is `disputed` just when two observations have the same `seq`. It's `wrong_end` just when it isn't disputed, and the landmarks are sure of the other end and not of the named one. How sure they are is only tested.
+- In a covered stretch, no observation is missing and the crawler told of no break in its view. That its camera was really working is only tested.
+- A covered stretch lies between matched landmarks, or the entry and one, and has no two unmatched known landmarks in a row. So a run that saw no landmarks covers nothing, in a tunnel with two or more joints or side pipes.
+- Nothing is covered or gone in a report that's `disputed`, `poorly_aligned` or `wrong_end`, or that has no earlier survey to compare with.
+- A report that has an earlier survey is `disputed` just when two observations have the same `seq`. It's `wrong_end` just when it isn't disputed, and the landmarks confirm the other end and not the named one. What it takes to confirm an end is only tested.
+- A tunnel whose landmarks are the same from both ends has nothing covered without the warning `end_unconfirmed`.
 - Landmarks are matched in the order of both the run and the tunnel, and only to known ones of their own kind.
-- Every old crack is in the report just once, and so is every crack that the crawler saw, with its `seq` and grade. A finding has at most one of each, so no crack is matched twice.
+- Every old crack is in the report just once, and so is every crack in the survey, with its `seq` and grade. A finding has at most one of each, so no crack is matched twice.
 - A finding is called worse just when its grade is above its previous one, and those findings come first.
+
+Two more hold even if landmarks or cracks were matched wrongly. They assume that the cable is out by no more than 3 m plus 2% of its reading, and that a `manhole` that close to the far end is the far one. They also assume that the crew named the right end, unless the report warns of `end_unconfirmed`.
+- The crawler really did pass through each covered stretch.
+- An old crack isn't called gone if the survey has a sighting of it, within an hour of its old clock position.
 
 These are about the worklist's rows, given the reports that were read and the tunnels that have a waiting run. Finding those, and writing a row as CSV, are only tested.
 - Every finding is in exactly one row, and no row has two from one report.
 - A row is worse just when one of its findings is, and those rows come first.
-- A row is gone only if one of its runs called it gone in a stretch that its report lists as covered, none of them matched it, and its tunnel has no waiting run.
-- Nor did any other joined run match that crack. Where a report lists two old cracks with all the same details, which is which is only tested.
-- The sort for `--by-grade` keeps just the same rows. It puts the worse ones first, and no other row after one that's gone. Within those two groups and the rest between them, no row follows one of a lower grade. Which grade a row goes by is only tested.
+- A row is gone only if one of its runs covered the crack and called it gone, no joined run matched it, and its tunnel has no waiting run. Where a report lists two old cracks with all the same details, which is which is only tested. A row can still be gone if another run saw the crack but listed it as new: only the 5 m rule guards against that.
+- The sort for `--by-grade` keeps just the same rows, with the worse ones first and the gone ones last. Each of those groups, and the rest between them, goes from the highest grade down. Which grade a row goes by is only tested.
 - The worklist changes no file, and never uses the network.
 
 And of the rest of the worker:
 - Merging observations into a survey loses none, makes up none and keeps none twice.
-- The job that raises alerts never uses the network. When it has dealt with an observation, a crack of grade 4 or 5 has had an alert saved or found, and nothing else has.
-- Observations are added to a saved survey only after each has been dealt with in that way, and after an alert has been saved or found for each unreadable crack that was picked out of their upload. Picking those out is only tested.
+- The job that raises alerts never uses the network.
+- An observation that's checked for an alert gets one just when it's a crack of grade 4 or 5, unless it has one already. Every observation is checked before it's added to a saved survey.
+- Nothing from an upload is added to a saved survey until each unreadable crack that was found in it, and may be severe, has an alert. Finding those is only tested.
 - An answer from the archive is used only if it's of the right tunnel and an earlier day. That's checked on every call.
 
 ## What's only tested
