@@ -1,10 +1,11 @@
 // A camera that fails without saying so. Each run is made from what really happened, and its report
 // is judged by that.
+import random
 import ./baseline { Baseline, Distance, KnownCrack, KnownSidePipe }
-import ./observations { Observation, SidePipe, Sight }
+import ./observations { Entry, Observation, SidePipe, Sight }
 import ./report { Report, Status }
 import ./samples { date, survey_of }
-import ./spans
+import ./spans { Span }
 
 // ## Examples
 
@@ -22,7 +23,7 @@ fn even_tunnel(length: Int, pipe: Int, side_pipes: [(Int, Int)], crack_cm: Int) 
 
 // Reports on a crawler that goes from the upstream end as far as `stop`, and sees no crack. `read`
 // gives its reading for each distance, or none if the camera missed what's there.
-fn crawl(tunnel: Baseline, stop: Int, read: fn(Int) -> Int?) -> Report {
+fn crawl(tunnel: Baseline, stop: Int, read: fn(Int) -> Int?, named: Entry = :upstream) -> Report {
   var route = tunnel.joints.map(cm => (Int(cm), Sight.joint))
     + tunnel.side_pipes.map(pipe => (Int(pipe.cm), Sight.side_pipe(SidePipe { clock: pipe.clock })))
   route = route.filter(((cm, _)) => cm < stop).sorted_by(((cm, _)) => cm)
@@ -34,7 +35,7 @@ fn crawl(tunnel: Baseline, stop: Int, read: fn(Int) -> Int?) -> Report {
     seen.push(Observation { seq: seen.size + 1, cm: reading, sight })
   }
 
-  report.compare(survey_of(seen), tunnel)
+  report.compare(survey_of(seen, named), tunnel)
 }
 
 // The status of a tunnel's only crack, and whether its place is covered.
@@ -67,4 +68,113 @@ test "two missed joints are noticed between readings that are 8 cm out, and one 
   })
 
   expect verdict(result) == if misses_both { (:unseen, false) } else { (:gone, true) }
+}
+
+// ## Random runs
+
+// The cable's counter jumps by `by` just after `at`.
+data Slip { at: Int, by: Int }
+
+// `pipe` is the usual distance between joints, and the camera sees nothing in the `missed` spans.
+data Trip { tunnel: Baseline, pipe: Int, stop: Int, missed: List<Span>, slips: List<Slip> }
+
+// A whole run on which nothing goes wrong. No side pipe could be taken for another.
+fn random_trip(is_even: Bool, edit rng: random.Rng) -> Trip {
+  length = rng.between(3000, 6000)
+  pipe = [60, 90, 100, 150, 250, 500][rng.below(6)]
+  spread = if is_even { 0 } else { pipe / 6 }
+  var joints = List<Distance>(), cm = rng.between(pipe / 2, pipe)
+  while cm < length {
+    joints.push(cm)
+    cm += pipe + rng.between(-spread, spread)
+  }
+
+  side_pipes = List.filled_by(rng.below(5), i => KnownSidePipe {
+    cm: rng.between(1, length - 1),
+    clock: 3 * i + 1,
+  })
+
+  tunnel = Baseline { ..even_tunnel(length, pipe, [], 0), joints, side_pipes, cracks: [] }
+  Trip { tunnel, pipe, stop: length, missed: [], slips: [] }
+}
+
+// The cable stretches by up to 2%, and half of the readings are the whole 10 cm out.
+fn Trip.report(self, named: Entry, edit rng: random.Rng) -> Report {
+  stretch = rng.between(-20, 20)
+  crawl(@tunnel, @stop, named: named, read: cm => {
+    if cm < @stop and spans.include(@missed, cm) { return none }
+    slipped = @slips.sum(slip => if slip.at < cm { slip.by } else { 0 })
+    cm + cm * stretch / 1000 + slipped + [-10, 10, 0, rng.between(-10, 10)][rng.below(4)]
+  })
+}
+
+// Has the camera miss two to four joints in a row, often at an end, and overlook others now and
+// then. Returns the failure's span, from its first joint to its last.
+fn Trip.fail_somewhere(edit self, edit rng: random.Rng) -> Span {
+  joints = copy @tunnel.joints
+  count = [2, 2, 3, 4][rng.below(4)]
+  latest = joints.size - count
+  first = [0, latest, rng.below(latest), rng.below(latest)][rng.below(4)]
+  failure = Span { from_cm: joints[first], to_cm: joints[first + count - 1] }
+  @missed.push(failure)
+  for cm in joints {
+    if rng.below(40) == 0 { @missed.push(Span { from_cm: cm, to_cm: cm }) }
+  }
+
+  failure
+}
+
+// Half are by a whole number of pipes, which leaves the joints looking as they should.
+fn Trip.random_slip(self, most: Int, edit rng: random.Rng) -> Int {
+  by = rng.between(-most, most)
+  if rng.below(2) == 0 { by } else { by / @pipe * @pipe }
+}
+
+fn Trip.covers_any_of(self, failure: Span, edit rng: random.Rng) -> Bool {
+  named: Entry = if rng.below(8) == 0 { :downstream } else { :upstream }
+  @report(named, edit rng).covered
+    .any(span => span.from_cm <= failure.to_cm and failure.from_cm <= span.to_cm)
+}
+
+// The cable may slip anywhere but between the joints on either side of the failure.
+fn notices_plain_failure(seed: u64) -> Bool {
+  var rng = random.new(seed)
+  var trip = random_trip(rng.below(4) > 0, edit rng)
+  failure = trip.fail_somewhere(edit rng)
+  if rng.below(2) == 0 { trip.stop = rng.between(failure.to_cm + 1, trip.stop) }
+
+  slip = Slip { at: rng.below(trip.stop), by: trip.random_slip(280, edit rng) }
+  if not (failure.from_cm - 2 * trip.pipe < slip.at < failure.to_cm + 2 * trip.pipe) {
+    trip.slips.push(slip)
+  }
+
+  not trip.covers_any_of(failure, edit rng)
+}
+
+fn seeds_that_fail(count: Size, holds: fn(u64) -> Bool) -> List<u64> {
+  List.filled_by(count, seed => u64(seed)).filter(seed => not holds(seed))
+}
+
+test "nothing is covered where the camera missed two joints, if the cable didn't slip there" {
+  set_time_limit(120s)
+  expect seeds_that_fail(2000, notices_plain_failure) == []
+}
+
+// In most of these, a side pipe is just short of one of the overlooked joint's neighbours.
+fn lets_one_joint_pass(seed: u64) -> Bool {
+  var rng = random.new(seed)
+  var trip = random_trip(true, edit rng)
+  overlooked = Int(trip.tunnel.joints[rng.between(1, trip.tunnel.joints.size - 2)])
+  trip.missed.push(Span { from_cm: overlooked, to_cm: overlooked })
+
+  // Either there are none, or there are enough to confirm the end.
+  beside = overlooked + [-1, 1][rng.below(2)] * (trip.pipe - rng.between(1, 30))
+  side_pipes = [(beside, 6), (10, 2), (20, 4)].map(((cm, clock)) => KnownSidePipe { cm, clock })
+  trip.tunnel.side_pipes = if rng.below(4) == 0 { [] } else { side_pipes }
+  spans.include(trip.report(:upstream, edit rng).covered, overlooked)
+}
+
+test "one overlooked joint, on a cable that didn't slip, leaves its stretch covered" {
+  set_time_limit(120s)
+  expect seeds_that_fail(500, lets_one_joint_pass) == []
 }
