@@ -35,7 +35,7 @@
 - A run is poorly aligned if under half of its joints or of its side pipes were matched, or if it reported a far manhole that wasn't. It also is if its matched joints and side pipes number under half of the known ones that it passed with a clear view.
 - A `manhole` is taken for the far one only if its reading is within the cable's error of the tunnel's length.
 - If a run carries on after `abandoned` or `manhole`, the way to its next observation isn't covered.
-- Where two or more known landmarks in a row weren't matched, or the cable ran past two joints that the crawler didn't report, the camera is taken to have failed. Nothing is covered between the matched ones on either side, or within the cable's error of their readings. That's so even if a new lining hid them, or it was only a slip of two pipes.
+- Where two or more known landmarks in a row weren't matched, or the cable ran past two joints that the crawler didn't report, the camera is taken to have failed. Nothing is covered between the matched ones on either side, or within the cable's error of their readings. That's so even if a new lining hid them, or it was only a slip of two pipes. The cable's run is measured from the landmarks at both of its ends, and may be 25 cm plus 2% longer than it reads, since each reading may be 10 cm out. A run that seems to reach the far end after its last joint, with no `manhole`, is treated the same from that joint on.
 - The end that the crew named is confirmed if two more side pipes match from it than from the other end, or if the joints that match number at least four more than twice the other end's. One more side pipe is enough if a crawler from the other end would have covered a known one that has no match. Otherwise, unless the other end is confirmed and so the run is `wrong_end`, the report warns of `end_unconfirmed`, and a stretch is covered, or a crack gone, only if it is from both ends. The other findings follow the named end.
 - A tunnel with even joints and no side pipes looks the same from both ends, so its runs are never `wrong_end`, and warn of `end_unconfirmed` if they fit at all.
 - A crack is new if the previous survey doesn't list it, whatever that survey covered.

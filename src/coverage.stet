@@ -7,11 +7,9 @@ import ./alignment
 import ./anchors { Anchor, entry }
 import ./baseline { Landmark }
 import ./cable
+import ./camera { max_missed_in_a_row }
 import ./observations { Observation }
 import ./spans { Span }
-
-// A crawler that's working overlooks a landmark now and then, but seldom two in a row.
-const max_missed_in_a_row = 1
 
 // From observation `first` to observation `last`, the crawler's view and its upload were unbroken.
 data View { first: Int, last: Int }
@@ -31,7 +29,7 @@ pub fn covered(
 
   in_view = stretches(seen, tied, length).map(each => Span { from_cm: each.from, to_cm: each.to })
   noticed = spans.common(in_view, where_landmarks_were_noticed(tied))
-  spans.common(noticed, spans.outside(blind_spots(seen, tied, landmarks), length))
+  spans.common(noticed, spans.outside(camera.blind_spots(seen, tied, landmarks, length), length))
 }
 
 // How many of the known landmarks the crawler went by with a clear view, going by its cable alone.
@@ -56,33 +54,6 @@ fn where_landmarks_were_noticed(tied: [Anchor]) -> List<Span> {
       last.to_cm = after.cm
     } else {
       found.push(Span { from_cm: before.cm, to_cm: after.cm })
-    }
-  }
-
-  found
-}
-
-// Where the camera may have failed, going by the cable. The alignment can't be left to say, since
-// it may take missed joints for a slip, or be out by a pipe.
-fn blind_spots(seen: [Observation], tied: [Anchor], landmarks: [Landmark]) -> List<Span> {
-  last = seen.last() else return []
-  joints = landmarks.filter(landmark => landmark.kind is :joint)
-  var found = List<Span>()
-  for i, before in tied {
-    after = tied.get(i + 1)
-    end = if after is some(anchor) { seen[anchor.observation] } else { last }
-    skipped = if after is some(anchor) { anchor.landmark - before.landmark - 1 } else { 0 }
-
-    // The joints that the cable reached, apart from one that the crawler saw at the end.
-    run_out = end.cm - before.reading
-    reach = before.cm + run_out + cable.usual_error(run_out)
-    passed = joints.partition_point(joint => joint.cm <= reach)
-      - joints.partition_point(joint => joint.cm <= before.cm)
-      - if end.sight is :joint { 1 } else { 0 }
-
-    if max(skipped, passed) > max_missed_in_a_row {
-      from_cm = before.reading - cable.max_error(before.reading)
-      found.push(Span { from_cm, to_cm: end.cm + cable.max_error(end.cm) })
     }
   }
 
