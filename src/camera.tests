@@ -70,6 +70,22 @@ test "two missed joints are noticed between readings that are 8 cm out, and one 
   expect verdict(result) == if misses_both { (:unseen, false) } else { (:gone, true) }
 }
 
+test "three missed joints are noticed, though the cable falls behind by whole pipes meanwhile" {
+  tunnel = even_tunnel(10_050, 100, [(1230, 2), (1720, 3), (9030, 4)], 5320)
+  slip = each(200, 300)
+  result = crawl(tunnel, 10_050, cm => match cm {
+    5200..=5400 => none
+    _ if cm > 5400 => cm - slip
+    else => cm
+  })
+
+  expect verdict(result) == (:unseen, false)
+
+  // The readings would be the same for a failure anywhere between those two side pipes.
+  expect result.covered.all(span => span.to_cm <= 1720 or 9030 <= span.from_cm)
+  expect spans.include(result.covered, 1000) and spans.include(result.covered, 9900)
+}
+
 // ## Random runs
 
 // The cable's counter jumps by `by` just after `at`.
