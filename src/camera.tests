@@ -176,6 +176,37 @@ test "nothing is covered where the camera missed two joints, if the cable didn't
   expect seeds_that_fail(2000, notices_plain_failure) == []
 }
 
+// The cable slips during the failure, and perhaps once more. What README.md says may go unnoticed
+// is left out: a side pipe or the far manhole comes later, and the other slip isn't ahead by whole
+// pipes.
+fn notices_hidden_failure(seed: u64) -> Bool {
+  var rng = random.new(seed)
+  var trip = random_trip(rng.below(4) > 0, edit rng)
+  failure = trip.fail_somewhere(edit rng)
+  if trip.tunnel.side_pipes
+        .filter(pipe => not spans.include(trip.missed, pipe.cm))
+        .first_where(pipe => pipe.cm > failure.to_cm)
+      is some(later) {
+    if rng.below(2) == 0 { trip.stop = rng.between(later.cm + 1, trip.stop) }
+  }
+
+  first = Slip { at: failure.from_cm, by: trip.random_slip(280, edit rng) }
+  trip.slips.push(first)
+
+  other = Slip { at: rng.below(trip.stop), by: trip.random_slip(280, edit rng) }
+  is_like_missed_joints = other.by > 0 and (other.by + 60) % trip.pipe <= 120
+  if rng.below(2) == 0 and (first.by + other.by).abs() <= 280 and not is_like_missed_joints {
+    trip.slips.push(other)
+  }
+
+  not trip.covers_any_of(failure, edit rng)
+}
+
+test "nor is a failure covered if the cable slipped there, and a later landmark shows it" {
+  set_time_limit(120s)
+  expect seeds_that_fail(2000, notices_hidden_failure) == []
+}
+
 // In most of these, a side pipe is just short of one of the overlooked joint's neighbours.
 fn lets_one_joint_pass(seed: u64) -> Bool {
   var rng = random.new(seed)
