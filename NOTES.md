@@ -4,7 +4,7 @@
 - **Should `--by-grade` put a worse crack after others of a higher grade?** Its ticket orders rows by grade, but doesn't lift rule 7, that worse cracks come first. So the rule is kept, and a crack that went from grade 1 to 2 is listed before an unchanged or new one of grade 5. If rule 7 is only meant for the usual order, worse cracks can go by grade among the rest.
 
 ## Rules that must always hold
-1. A defect is never called gone in a stretch that the crawler didn't cover.
+1. A defect is never called gone in a stretch that the crawler didn't cover. That includes one where the camera missed two or more joints in a row, but for the limits that README.md gives.
 2. Landmarks are matched in order.
 3. Each old defect matches at most one new one, and each new one at most one old one.
 4. A whole line about a crack that may be severe gets an alert, whatever else is wrong with it, and never waits for the archive or the log.
@@ -36,7 +36,8 @@
 - A `manhole` is taken for the far one only if its reading is within the cable's error of the tunnel's length.
 - If a run carries on after `abandoned` or `manhole`, the way to its next observation isn't covered.
 - Where two or more known landmarks in a row weren't matched, or the cable ran past two joints that the crawler didn't report, the camera is taken to have failed. Nothing is covered between the matched ones on either side, or within the cable's error of their readings. That's so even if a new lining hid them, or it was only a slip of two pipes. The cable's run is measured from the landmarks at both of its ends, and may be 25 cm plus 2% longer than it reads, since each reading may be 10 cm out. A run that seems to reach the far end after its last joint, with no `manhole`, is treated the same from that joint on.
-- The end that the crew named is confirmed if two more side pipes match from it than from the other end, or if the joints that match number at least four more than twice the other end's. One more side pipe is enough if a crawler from the other end would have covered a known one that has no match. Otherwise, unless the other end is confirmed and so the run is `wrong_end`, the report warns of `end_unconfirmed`, and a stretch is covered, or a crack gone, only if it is from both ends. The other findings follow the named end.
+- A section runs from one matched side pipe or manhole to the next, or to the last matched joint. If the crawler reported at least two joints fewer than it has, and the alignment puts a missing one at a slip, nothing is covered in it or within the cable's error of it. That's so even if they were passed while the view was lost.
+- The end that the crew named is confirmed if two more side pipes match from it than from the other end, or if the joints that match number at least four more than twice the other end's. One more side pipe is enough if a crawler from the other end would have covered a known one that has no match, apart from the rule about sections. Otherwise, unless the other end is confirmed and so the run is `wrong_end`, the report warns of `end_unconfirmed`, and a stretch is covered, or a crack gone, only if it is from both ends. The other findings follow the named end.
 - A tunnel with even joints and no side pipes looks the same from both ends, so its runs are never `wrong_end`, and warn of `end_unconfirmed` if they fit at all.
 - A crack is new if the previous survey doesn't list it, whatever that survey covered.
 - Within a status, findings are in order of grade, highest first, and then of distance.

@@ -53,7 +53,13 @@ A report lists the stretches that were surely covered, and then its findings in 
 | `gone` | An old crack wasn't found in a stretch that was covered |
 | `no_worse` | It matches an old crack, and has the same grade or a lower one |
 
-A similar crack is nearby if either the cable or the alignment puts it within the cable's whole error, 3 m plus 2%. Allowing the alignment only 2.5 m would raise the share of mended cracks that are called gone to 75%. But in 15,000 runs on badly slipping cables, that called four cracks gone that were still there, against none with the whole margin. Safety matters more, so 72% will do.
+A similar crack is nearby if either the cable or the alignment puts it within the cable's whole error, 3 m plus 2%. Allowing the alignment only 2.5 m would raise the share of mended cracks that are called gone to 73%. But in 15,000 runs on badly slipping cables, that called four cracks gone that were still there, against none with the whole margin. Safety matters more, so 71% will do.
+
+A camera that fails without saying so is noticed if it misses two or more joints in a row. A slip can hide where that was, and then nothing is covered between the side pipes or manholes on either side. One overlooked joint, on a cable that didn't slip, leaves its stretch covered. A crack can still be called gone in a failure that misses one joint or none. So it can if the cable falls behind during a longer one, and one of these is true as well:
+- Only even joints come after it, with no side pipe or far manhole. Joints that are few, or only a little uneven, may not show it either.
+- Between the same side pipes or manholes, the cable also runs ahead by a whole number of pipes, to within about 50 cm. That looks just like overlooked joints.
+- The crawler reports a joint there that the archive doesn't have, which makes up the number.
+- A side pipe is taken for another, which can happen if they're within the cable's error and on the same part of the wall.
 
 Its warnings are `incomplete` if part of the run is missing, `disputed` if two different observations have the same `seq`, `poorly_aligned` if too few landmarks matched, `end_unconfirmed` if they'd also fit a run from the other end, `wrong_end` in place of those two if a run from the other end would get neither and isn't disputed, and `no_earlier_survey`. With `disputed`, `poorly_aligned`, `wrong_end` or `no_earlier_survey`, nothing is covered or gone. With `end_unconfirmed`, a crack is gone only if it's gone whichever end the crawler went in at. With `wrong_end`, cracks are matched and placed from the other end, but file names, alerts and the report's `survey` keep the end that the crew named.
 
@@ -118,8 +124,8 @@ And of the rest of the worker:
 - An answer from the archive is used only if it's of the right tunnel and an earlier day. That's checked on every call.
 
 ## What's only tested
-- That the matches are the right ones, from either end, and where a new crack is placed. In simulated tunnels with side pipes, two slips and no interruptions, over 99% of the cracks that remain get the right status, and at least 72% of mended ones are called gone. Nearly all the rest stay unseen, mostly because a similar crack was seen within the cable's error, and so may be them. None that remains was called gone, even with interruptions, no side pipes or the wrong end named. With few landmarks or none, a whole run on a cable that only stretches finds each crack again.
-- That a camera which fails without saying so is noticed. It is if it misses two joints, or three where the cable falls behind at the same time. A crack in a shorter outage can be called gone.
+- That the matches are the right ones, from either end, and where a new crack is placed. In simulated tunnels with side pipes, two slips and no interruptions, over 99% of the cracks that remain get the right status, and at least 71% of mended ones are called gone. Nearly all the rest stay unseen, mostly because a similar crack was seen within the cable's error, and so may be them. None that remains was called gone, even with interruptions, no side pipes or the wrong end named. With few landmarks or none, a whole run on a cable that only stretches finds each crack again.
+- That a camera which fails without saying so is noticed, but for the failures listed above. That's tried with pipes of 50 cm to 5 m, readings up to 10 cm out and up to two slips. So is that one overlooked joint leaves its stretch covered, where the pipes are even. Poor readings can still be taken for a slip where they're uneven, and so can good ones from the other end in an `end_unconfirmed` run.
 - That naming the wrong end gets a warning in other tunnels. It did in every simulated run, even with a new side pipe. Two side pipes that mislead, such as a new one and an overlooked one, could get past it.
 - That a `wrong_end` report matches and places its cracks as it would with the other end named. In the simulated tunnels with side pipes, over 99% of worse cracks are then called worse. Where neither end is sure, one may still be listed as one new and one unseen.
 - Which runs are `poorly_aligned` or `incomplete`, that anything is ever covered or gone at all, and the order of the findings after the worse ones.

@@ -52,6 +52,40 @@ fn most_missed(before: Anchor, after: Anchor, landmarks: [Landmark], joints: [La
   if has_slipped(before, after) { max(most, ahead) } else { most }
 }
 
+// Joints look alike, so a cable that falls behind can close the gap that a failure left. The next
+// side pipe or manhole then shows that joints were missed, but not where, and the alignment puts
+// them at a slip of its own choosing. This returns each section between two such landmarks, or
+// after the last, that may hide a failure in that way.
+pub fn doubtful_sections(seen: [Observation], tied: [Anchor], landmarks: [Landmark]) -> List<Span> {
+  var found = List<Span>(), first = 0
+  for last in 1..tied.size {
+    if is_joint(tied[last], landmarks) and last + 1 < tied.size { continue }
+    if may_hide_failure(tied[first..=last], seen, landmarks) {
+      found.push(around(tied[first].reading, tied[last].reading))
+    }
+
+    first = last
+  }
+
+  found
+}
+
+// Whether the section lacks enough joints for a failure, and some of them could have been anywhere.
+fn may_hide_failure(section: [Anchor], seen: [Observation], landmarks: [Landmark]) -> Bool {
+  var lacking = 0, is_unplaced = false
+  for i in 1..section.size {
+    (before, after) = (section[i - 1], section[i])
+    skipped = landmarks[before.landmark + 1..after.landmark].count(each => each.kind is :joint)
+    if skipped > 0 and has_slipped(before, after) { is_unplaced = true }
+
+    // A joint that was reported isn't lacking, even if its reading was too poor to match.
+    unmatched = seen[before.observation + 1..after.observation].count(each => each.sight is :joint)
+    lacking += skipped - unmatched
+  }
+
+  is_unplaced and lacking > max_missed_in_a_row
+}
+
 // The furthest that a crawler can have gone between two readings, if its cable didn't slip.
 fn longest_way(from: Int, to: Int) -> Int { to - from + cable.max_step_error(to - from) }
 

@@ -27,6 +27,21 @@ pub fn covered(
     if spans.include(result, cm) { was_covered(cm, seen, tied, length) }
   }
 
+  doubtful = camera.doubtful_sections(seen, tied, landmarks)
+  spans.common(seemingly_covered(seen, tied, landmarks, length), spans.outside(doubtful, length))
+}
+
+// What's covered unless a slip has hidden a failure of the camera.
+pub fn seemingly_covered(
+  seen: [Observation],
+  tied: [Anchor],
+  landmarks: [Landmark],
+  length: Int,
+) -> List<Span> {
+  claim every cm: Int {
+    if spans.include(result, cm) { was_covered(cm, seen, tied, length) }
+  }
+
   in_view = stretches(seen, tied, length).map(each => Span { from_cm: each.from, to_cm: each.to })
   noticed = spans.common(in_view, where_landmarks_were_noticed(tied))
   spans.common(noticed, spans.outside(camera.blind_spots(seen, tied, landmarks, length), length))

@@ -38,13 +38,15 @@ fn Route.is_convincing(self, seen: [Observation], earlier: Baseline) -> Bool {
   anchors.are_convincing(@tied, seen, passed)
 }
 
-// Whether a known side pipe has no match, in a stretch that the crawler would have covered.
+// Whether a known side pipe has no match, in a stretch that the crawler would have covered. From
+// the wrong end, whole sections are often in doubt, and that mustn't excuse their side pipes.
 fn Route.has_missed_side_pipe(self, seen: [Observation], earlier: Baseline) -> Bool {
   matched = Set.of(@tied.map(anchor => anchor.landmark))
-  covered = @covered(seen, earlier)
-  for at, landmark in earlier.landmarks_from(@entry) {
+  landmarks = earlier.landmarks_from(@entry)
+  covered = coverage.seemingly_covered(seen, @tied, landmarks, earlier.length_cm)
+  for at, landmark in landmarks {
     if landmark.kind is not :side_pipe(_) or matched.has(at) { continue }
-    if spans.include(covered, earlier.turn(landmark.cm, @entry)) { return true }
+    if spans.include(covered, landmark.cm) { return true }
   }
 
   false
