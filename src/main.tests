@@ -218,6 +218,32 @@ test "a line that's corrected gets its ordinary alert too" {
   })
 }
 
+const plain_crack = `{"tunnel":"t","date":"2027-01-07","run":"a","entry":"upstream",`
+  + `"seq":1,"cm":100,"type":"crack","grade":5,"clock":3}`
+
+// The `~` stands for a byte that isn't UTF-8.
+table Noise     | before: Str | after: Str {
+  two_comments  | "3}"        | `3 /* 6" pipe */} // x`
+  after_a_break | "3}"        | `3 /* 6" pipe */}`
+  smiley        | "3}"        | "3 /* :} */}"
+  zero_in_crack | "crack"     | "cr\0ack"
+  after_crack   | "crack"     | "crack~"
+  after_type    | "type"      | "type~"
+}
+
+test "a comment or a stray byte doesn't cost a severe crack its alert, or give a mild one any" {
+  with_machine(() => {
+    (noise, grade) = (each(Noise.all), each(5, 2))
+    whole = plain_crack.replace(":5", ":{grade}").replace(noise.before, noise.after)
+    text = if noise is :after_a_break { "{whole[..30]}{whole}\n" } else { "{whole}\n" }
+    bytes = text.bytes.map(byte => if byte == '~' { u8(0xFF) } else { byte })
+
+    owed = if grade == 5 { 1 } else { 0 }
+    expect upload_unreadable("a.jsonl", bytes).count("SEVERE") == owed
+    expect unreadable_alerts().size == owed and names_in("alerts").size == owed
+  })
+}
+
 // Each of these is some members of an object.
 table Kind  | members: Str                     | is_crack: Bool {
   crack     | `"type":"crack",`                | true
