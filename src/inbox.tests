@@ -1,3 +1,4 @@
+import random
 import system { FakeDisk }
 
 with Fs, Disk, FileInfo, FileControl = FakeDisk.new()
@@ -76,4 +77,127 @@ test "damaged lines are counted, and blank ones aren't" {
 test "a long line of braces doesn't take long" {
   noise = each("\{", "\{\"", "\{\\\"", "\{\"a\":").repeat(20_000)
   expect read_upload(noise + text_of(1)).0 == [1]
+}
+
+// ## Comments and stray bytes
+
+// The text of each suspect in a file, and the number of observations.
+fn suspects_in(contents: [u8]) -> (List<List<u8>>, Int) {
+  io.save("./a.jsonl", contents)
+  var texts = List<List<u8>>(), observed = 0
+  _ = upload(".", "a.jsonl", true).each_arrival(arrival => match arrival {
+    :observation(_, _) => observed += 1
+    :suspect(suspect) => texts.push(suspect.text)
+  })
+
+  (texts, observed)
+}
+
+// All that could be taken for something else in a comment. No two of these make `*/`.
+const remarks: List<Text> = [
+  `"`,
+  "\{",
+  "}",
+  ",",
+  "]",
+  ":",
+  `\`,
+  " // ",
+  "* ",
+  " *½/m ",
+  "é",
+  `"grade":1`,
+  "crack",
+]
+
+// A comment inside a line may also quote a whole crack, or a whole observation.
+fn inner_remarks() -> List<Text> { remarks + [`{"type":"crack","grade":4}`, text_of(99)] }
+
+fn random_comment(pieces: [Text], edit rng: random.Rng) -> Text {
+  "/*{List.filled_by(rng.below(6), _ => copy pieces[rng.below(pieces.size)]).join("")}*/"
+}
+
+// A crack with at least one comment or stray byte. A comment may be between any two tokens, and a
+// stray byte between any two bytes.
+fn noisy_crack(seq: Int, grade: Int, pieces: [Text], edit rng: random.Rng) -> List<u8> {
+  var tokens = (
+    "\{ {run} , \"seq\" : {seq} , \"cm\" : 90 , \"camera\" : \{ \"url\" : \"//\\\"/*\" } "
+      + ", \"type\" : \"crack\" , \"grade\" : {grade} , \"clock\" : 3 }"
+  ).split(' ').map(it => copy it)
+  comments = rng.below(3)
+  for _ in 0..comments {
+    tokens.insert(rng.between(1, tokens.size - 1), random_comment(pieces, edit rng))
+  }
+
+  var text = copy tokens.join("").bytes
+  for _ in 0..rng.below(3) + if comments == 0 { 1 } else { 0 } {
+    // Those that split a comment's own marks are the hardest.
+    marks = List.filled_by(text.size, at => at).filter(at => text[at] == '*')
+    at = match rng.choice(marks) {
+      some(mark) if rng.below(2) == 0 => mark + rng.below(2)
+      else => rng.between(1, text.size - 1)
+    }
+
+    text.insert(at, [u8(0), 0x1B, 0xB0, 0xFF][rng.below(4)])
+  }
+
+  text
+}
+
+test "whatever its comments and stray bytes, a severe crack is found once and a mild one never" {
+  set_time_limit(120s)
+  for seed in 0..2000 {
+    var rng = random.new(u64(seed))
+    grade = rng.between(1, 5)
+    crack = noisy_crack(1, grade, inner_remarks(), edit rng)
+    before = ["", "\0", random_comment(remarks, edit rng), text_of(1)[..30]][rng.below(4)]
+    after = ["", "\0", " {random_comment(remarks, edit rng)}", ` // 6" }`][rng.below(4)]
+    owed: List<List<u8>> = if grade >= 4 { [crack] } else { [] }
+    expect suspects_in(concat([before, crack, after, "\n"])) == (owed, 0)
+  }
+}
+
+// A comment with `{` and then `/*` reads just like a line that broke off in it, and then another.
+// So such comments are tried here, where a suspect too many is no fault.
+test "and a severe one that arrived whole is found, however the upload broke around it" {
+  set_time_limit(120s)
+  for seed in 0..1000 {
+    var rng = random.new(u64(seed))
+    var contents = List<u8>(), owed = List<List<u8>>()
+    for seq in 1..=4 {
+      grade = rng.between(1, 5)
+      crack = noisy_crack(seq, grade, inner_remarks() + [" /* "], edit rng)
+      is_whole = rng.below(2) == 0
+      contents.extend(if is_whole { crack[..] } else { crack[..rng.below(crack.size)] })
+      if is_whole and grade >= 4 { owed.push(crack) }
+    }
+
+    (texts, _) = suspects_in(contents)
+    expect owed.all(crack => texts.any(text => text.starts_with(crack)))
+  }
+}
+
+test "a line that's sent again is found once, even if it broke off in a comment" {
+  crack = text_of(1, `/* 6" pipe :} */`).replace(`"grade"`, `/* a */"grade"`)
+  for size in 1..crack.size {
+    expect suspects_in(crack[..size] + crack) == ([copy crack.bytes], 0)
+  }
+}
+
+test "a line with no ending isn't lost between one that broke off in a comment and the next comment" {
+  (_, observed) = suspects_in(text_of(1, "/* a ").cut('"').0 + text_of(2) + text_of(3, "/* b */"))
+  expect observed == 1
+}
+
+// This could also be a crack with no grade, and then a broken line, so even a mild one is a
+// suspect.
+test "a comment that seems to end the crack early, at a stray byte, doesn't cut its text short" {
+  crack = text_of(1).replace(`,"grade"`, `/* *½/ }{ */,"grade"`)
+  expect suspects_in(crack) == ([copy crack.bytes], 0)
+}
+
+test "a long line of comments doesn't take long, or hide its crack" {
+  noise = each("\{", "\{/*", `{"a":`, " *½/ /*", " *½/\"").repeat(5000)
+  crack = text_of(1).replace(`"grade"`, "/*{noise} */\"grade\"")
+  expect suspects_in(each("", `{"tun`) + crack).0.any(text => text == crack.bytes)
 }
