@@ -7,7 +7,7 @@
 1. A defect is never called gone in a stretch that the crawler didn't cover. That includes one where the camera missed two or more joints in a row, but for the limits that README.md gives.
 2. Landmarks are matched in order.
 3. Each old defect matches at most one new one, and each new one at most one old one.
-4. A whole line about a crack that may be severe gets an alert, whatever else is wrong with it, and never waits for the archive or the log.
+4. A whole line about a crack that may be severe gets an alert, whatever comments or stray bytes it has or else is wrong with it, and never waits for the archive or the log.
 5. No observation is lost or counted twice, however uploads are cut, repeated or reordered, and whenever the worker is stopped.
 6. Every defect, old or new, is in the report, and the worsening ones come first.
 7. Every finding of every report that the worklist reads is in exactly one row, no row has two from one report, and worse cracks come first.
@@ -20,10 +20,12 @@
 - A cable is taken to be within 3 m plus 2% of its reading. On a worse one, a crack that the crawler saw can be called gone if the alignment is also out by more than that.
 - Cracks are the only defects. One that's worse but not severe comes first in its report, and gets no alert.
 - The inbox is polled five times a second. Subfolders and links in it are ignored.
-- A line is whole if it's JSON but for stray bytes, NaN, Infinity, comments or trailing commas. One with worse syntax gets no alert.
-- A line may be of any length, and takes twice its size in memory, or about seven times if it's a crack that can't be read. An object of over 1 GiB can't be parsed, and gets no alert.
+- A line is whole if it's JSON but for stray bytes, NaN, Infinity, comments or trailing commas. One with worse syntax gets no alert, and nor does one whose last brace is in a `//` comment. A stray byte is any that isn't printable ASCII, and is ignored wherever it falls, even in `type` or `grade`.
+- A line may be of any length, and takes twice its size in memory. If it can't be read it takes four times, or about seven if it gets an alert. An object of over 1 GiB can't be parsed, and gets no alert.
 - A line that can't be read stays out of the survey. That's logged once its file has been still for 5 s, and doesn't change the exit code.
-- Any whole observations inside such a line are still taken, and any whole cracks that may be severe are alerted, as when a line breaks off and is sent again onto the same file. The line is logged all the same. One that's followed by a comma or a closing bracket is part of something else and isn't taken, and nor is one whose own objects are over 16 deep.
+- Any whole observations inside such a line are still taken, and any whole cracks that may be severe are alerted, as when a line breaks off and is sent again onto the same file. The line is logged all the same. One that's followed by a comma or a closing bracket is part of something else and isn't taken, and nor is one whose own objects are over 16 deep, unless it's the line's first.
+- An object that's quoted in a whole one's comment isn't taken. In any other comment it is, since it may be a line that was sent after a break. Where a line can be read in two ways, as when a comment has `{` and then `/*`, it gets an alert if either may be severe, and sometimes two.
+- So that no line can hold up the alerts, its comments are followed only until it's been gone over 64 times. An object with a comment can then be missed, but only after dozens of others on the same line have each left a comment open.
 - A crack that can't be read is mild only if every `grade` that it has is exactly 1, 2 or 3, however that number is written. It's a crack if any `type` says so. Two such texts are the same only if their bytes are, even ones that aren't UTF-8.
 - An observation has to arrive in one piece at least once. Halves that are in different files aren't joined.
 - A run's new observations are saved, and so reported, only once their alerts are, and those for all of their upload's cracks that can't be read. Until then they wait in the inbox.

@@ -41,7 +41,7 @@ The first four fields name the run, and `entry` is the end that the crawler went
 | surveys/ | All that has arrived for each run |
 | reports/ | A report for each run. It's written when the run is complete or has been quiet for `--patience`, and again if its survey changes, which the worker tells by the report's `survey_sha256` |
 
-A whole JSON object whose `type` is `"crack"`, but which can't be read as an observation, gets an alert unless its `grade` is the number 1, 2 or 3. Its file is alerts/unreadable.HASH.json, with the `upload` that it first came in, its text as `line`, and the `reason`. The log gets a `SEVERE` line, once for each text. The crack stays out of the survey, and a corrected line gets its ordinary alert too. An object counts as whole despite stray bytes, NaN, Infinity, comments or trailing commas. One with worse syntax, such as a missing quote, can't be told from one that broke off, so it's logged but gets no alert.
+A whole JSON object whose `type` is `"crack"`, but which can't be read as an observation, gets an alert unless its `grade` is the number 1, 2 or 3. Its file is alerts/unreadable.HASH.json, with the `upload` that it first came in, its text as `line`, and the `reason`. The log gets a `SEVERE` line, once for each text. The crack stays out of the survey, and a corrected line gets its ordinary alert too. An object counts as whole despite NaN, Infinity, trailing commas, stray bytes wherever they fall, or comments whatever they have in them. One with worse syntax, such as a missing quote, can't be told from one that broke off, so it's logged but gets no alert.
 
 A report lists the stretches that were surely covered, and then its findings in this order:
 
@@ -129,7 +129,7 @@ And of the rest of the worker:
 - That naming the wrong end gets a warning in other tunnels. It did in every simulated run, even with a new side pipe. Two side pipes that mislead, such as a new one and an overlooked one, could get past it.
 - That a `wrong_end` report matches and places its cracks as it would with the other end named. In the simulated tunnels with side pipes, over 99% of worse cracks are then called worse. Where neither end is sure, one may still be listed as one new and one unseen.
 - Which runs are `poorly_aligned` or `incomplete`, that anything is ever covered or gone at all, and the order of the findings after the worse ones.
-- Reading uploads, including lines that break off and are sent again onto the same file, and which of those that can't be read get an alert.
+- Reading uploads, including lines that break off and are sent again onto the same file, and which of those that can't be read get an alert, with comments and stray bytes anywhere.
 - What an alert says, that different cracks get different alerts, and that they go out promptly while the archive or the log is stuck.
 - That the log loses lines only while it's stuck, and counts them.
 - Saving surveys and reports, that a report is of its survey's latest version, crews uploading at once, and recovery from kills, power cuts, disk errors and a failing archive.

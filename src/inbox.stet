@@ -38,7 +38,7 @@ pub fn Upload.each_arrival(self, handle: fn(Arrival) fails io.Error) -> Skipped?
         skipped = Skipped { count: 1, first_line: line_number, reason: "{e}" }
       }
 
-      return @each_salvaged(salvage.trim(line), handle)
+      return @each_salvaged(line, handle)
     }
 
     handle(:observation(id, observation))
@@ -48,23 +48,22 @@ pub fn Upload.each_arrival(self, handle: fn(Arrival) fails io.Error) -> Skipped?
 }
 
 fn Upload.each_salvaged(self, line: [u8], handle: fn(Arrival) fails io.Error) {
-  var at = 0
-  while line[at..].find('{') is some(offset) {
-    @let_others_run()
-    start = at + offset
-    at = start + 1
-    object = salvage.object_at(line, start) else continue
-    (id, observation) = observations.parse_line(object) catch e {
-      if suspects.may_be_severe(object) {
-        handle(:suspect(Suspect { text: object, reason: e.public_message() }))
+  salvage.each_object(
+    line,
+    () => @let_others_run(),
+    object => {
+      text = line[object.start..object.end]
+      (id, observation) = observations.parse_line(text) catch e {
+        if object.may_be_severe {
+          handle(:suspect(Suspect { text, reason: e.public_message() }))
+        }
+
+        return
       }
 
-      continue
-    }
-
-    handle(:observation(id, observation))
-    at = start + object.size
-  }
+      handle(:observation(id, observation))
+    },
+  )
 }
 
 fn Upload.let_others_run(self) {
