@@ -15,7 +15,7 @@ import server/scenarios {
 
 with scenarios
 
-// The archive knows two tunnels. Most tests use fleet, which is 20 m long and has two cracks.
+// The archive knows three tunnels. Most tests use fleet, which is 20 m long and has two cracks.
 data FakeArchive {}
 
 const fleet = `{"tunnel":"fleet","date":"2025-06-01","length_cm":2000,"joints":[500,1500],`
@@ -26,11 +26,17 @@ const effra = `{"tunnel":"effra","date":"2025-06-01","length_cm":3000,`
   + `"joints":[500,1000,1500,2000,2500],"side_pipes":[{"cm":700,"clock":2},{"cm":1720,"clock":3}],`
   + `"cracks":[{"id":"B","cm":1250,"grade":1,"clock":12}]}`
 
+const neckinger = `{"tunnel":"neckinger","date":"2025-06-01","length_cm":6000,`
+  + `"joints":[500,1000,1500,2000,2500,3000,3500,4000,4500,5000,5500],`
+  + `"side_pipes":[{"cm":1200,"clock":2},{"cm":1720,"clock":3}],`
+  + `"cracks":[{"id":"A","cm":800,"grade":2,"clock":3},{"id":"B","cm":4300,"grade":2,"clock":9}]}`
+
 FakeArchive is Peers {
   fn respond(self, request: PeerRequest) -> FakeResponse {
     match request.route {
       ["GET", "tunnels", "fleet", "previous"] => FakeResponse { body: fleet }
       ["GET", "tunnels", "effra", "previous"] => FakeResponse { body: effra }
+      ["GET", "tunnels", "neckinger", "previous"] => FakeResponse { body: neckinger }
       else => FakeResponse { status: 404 }
     }
   }
@@ -1280,5 +1286,40 @@ test "whatever fails, a worklist that exits with 0 is whole, and no other has a 
     result = simulate(() => run_command("--worklist --out out"))
     expect if result.exit_code == 0 { result == whole } else { not result.stdout.contains("gone") }
     expect result.exit_code != 1 or not waiting_in(result).is_empty()
+  })
+}
+
+// ## Surveys that are deleted while the worker runs
+
+fn neckinger_run() -> List<Text> {
+  var sights: List<(Int, Text)> = [
+    (800, `"crack","grade":3,"clock":3`),
+    (1200, `"side_pipe","clock":2`),
+    (1720, `"side_pipe","clock":3`),
+    (6000, `"manhole"`),
+  ]
+
+  for cm in 500..6000 by 500 { sights.push((cm, joint)) }
+  sights.sort()
+  List.filled_by(15, i => line("a", i + 1, sights[i].0, sights[i].1).replace("fleet", "neckinger"))
+}
+
+test "a damaged survey that's deleted comes back with both of its uploads" {
+  with_machine(() => {
+    name = "neckinger.2027-01-07.a.upstream"
+    write_file("in/1.jsonl", neckinger_run()[..7].join(""))
+    process = start_command("{worker()} --patience 1s")
+    wait(7s)
+    change_file("out/surveys/{name}.json", text => copy text[..50])
+    write_file("in/2.jsonl", neckinger_run()[7..].join(""))
+    expect becomes_true(1s, () => process.stderr().contains("can't add to the survey"))
+
+    remove_file("out/surveys/{name}.json")
+    wait(15s)
+    expect json.decode<Report>(read_file("out/reports/{name}.json") else "").observations == 15
+    expect run_worklist() == listing("""
+      worse,neckinger,A,800,upstream,3,2,3,2027-01-07.a.upstream#2,
+      gone,neckinger,B,4300,upstream,9,2,,,
+      """)
   })
 }
