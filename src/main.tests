@@ -1323,3 +1323,98 @@ test "a damaged survey that's deleted comes back with both of its uploads" {
       """)
   })
 }
+
+// Two runs share three uploads.
+type SharedRun = a | b
+type Piece = Int where 0 <= it < 3
+type Event = send(Piece, SharedRun) | damage(SharedRun) | delete(SharedRun) | settle | restart
+type Events = List<Event> where it.size <= 8
+
+test "whatever came before, a survey that's there ends up with all that the inbox has for its run" (
+  events: Events,
+) {
+  set_time_limit(120s)
+  with_machine(() => {
+    var process = start_command(worker())
+    var uploads = List<Text>.filled(3, ""), sent = Map<SharedRun, List<Int>>()
+
+    // Both runs start with an upload that has been read for the last time.
+    for at, event in [Event.send(0, :a), :send(0, :b), :settle] + events {
+      match event {
+        :send(piece, run) => {
+          uploads[piece].add(joints(run.name, [at + 1]))
+          write_file("in/{piece}.jsonl", uploads[piece])
+          sent.get_or_insert(run, []).push(at + 1)
+        }
+        :damage(run) => write_file(survey_file(run.name), "damaged")
+        :delete(run) => if has_survey(run.name) { remove_file(survey_file(run.name)) }
+        :settle => wait(6s)
+        :restart => {
+          process.signal(:kill)
+          _ = process.wait_for_exit(1s)
+          process = start_command(worker())
+        }
+      }
+
+      wait(300ms)
+    }
+
+    wait(15s)
+    for run, numbers in sent {
+      if read_file(survey_file(run.name)) is some(text) and text != "damaged" {
+        expect saved(run.name) == numbers
+      }
+    }
+  })
+}
+
+fn survey_file(run: Str) -> Text { "out/surveys/{label(run)}.json" }
+fn has_survey(run: Str) -> Bool { read_file(survey_file(run)) is not none }
+
+// Leaves a worker running, with the first two pieces of a run read for the last time.
+fn start_with_settled_uploads() {
+  _ = start_command(worker())
+  write_file("in/1.jsonl", whole_run("a")[..2].join(""))
+  write_file("in/2.jsonl", whole_run("a")[2..4].join(""))
+  wait(7s)
+}
+
+test "whatever fails as a deleted survey is made again, it ends up whole" {
+  set_time_limit(120s)
+  with_machine(() => {
+    start_with_settled_uploads()
+    remove_file(survey_file("a"))
+    write_file("in/3.jsonl", whole_run("a")[4])
+    simulate(() => wait(600ms))
+    _ = start_command(worker())  // This one is refused, unless the first was killed.
+    expect becomes_true(15s, () => saved("a") == [1, 2, 3, 4, 5])
+  })
+}
+
+test "a damaged survey that only its report was waiting for is rebuilt too, once it's deleted" {
+  with_machine(() => {
+    process = start_command("{worker()} --patience 20s")
+    write_file("in/1.jsonl", whole_run("a")[..2].join(""))
+    write_file("in/2.jsonl", whole_run("a")[2..4].join(""))
+    wait(7s)
+    write_file(survey_file("a"), "damaged")
+    expect becomes_true(20s, () => process.stderr().contains("can't report on"))
+
+    remove_file(survey_file("a"))
+    expect becomes_true(15s, () => saved("a") == [1, 2, 3, 4])
+  })
+}
+
+test "a sound survey that's deleted stays so, until more of its run arrives" {
+  with_machine(() => {
+    start_with_settled_uploads()
+    remove_file(survey_file("a"))
+    write_file("in/b.jsonl", whole_run("b").join(""))
+    wait(1m)
+    expect not has_survey("a")
+
+    write_file("in/3.jsonl", whole_run("a")[4] + line("c", 1, 90, severe))
+    expect becomes_true(500ms, () => names_in("alerts").size == 3)
+    expect becomes_true(15s, () => verdict("a") == "c1 worse, c2 gone")
+  })
+}
