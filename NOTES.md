@@ -8,7 +8,7 @@
 2. Landmarks are matched in order.
 3. Each old defect matches at most one new one, and each new one at most one old one.
 4. A whole line about a crack that may be severe gets an alert, whatever comments or stray bytes it has or else is wrong with it, and never waits for the archive or the log.
-5. No observation is lost or counted twice, however uploads are cut, repeated or reordered, and whenever the worker is stopped.
+5. No observation is lost or counted twice, however uploads are cut, repeated or reordered, and whenever the worker is stopped. A survey that's rebuilt ends up with every observation that the inbox has for its run, whether or not the worker was restarted.
 6. Every defect, old or new, is in the report, and the worsening ones come first.
 7. Every finding of every report that the worklist reads is in exactly one row, no row has two from one report, and worse cracks come first.
 8. The worklist calls a crack gone only if a run that covered it did, no joined run matched it, and none of its tunnel's runs is waiting.
@@ -49,7 +49,8 @@
 - To take back a wrong line, stop the worker, correct the upload and delete the run's survey, with all of its uploads in the inbox. Its report is then made again. A report with no `survey_sha256` is made again only if the number of observations changes.
 - Saved reports aren't made again when the rules change. So an older one may hold a `gone` that would now be `unseen`, or lack `wrong_end`, and the worklist takes it as it stands.
 - The archive is only read. Someone else files new surveys in it.
-- A damaged file in surveys/ is left alone and logged. Delete it to have it rebuilt from the inbox.
+- A damaged file in surveys/ is left alone and logged. Delete it to have it rebuilt from the inbox, which takes under 15 s for a small one and needs no restart once the worker has logged the damage.
+- Any other survey that's deleted is made again when one of its run's uploads is next read, as when one arrives or changes, or the worker starts. The others are then read again too, one at a time, so a short `--patience` can give an `incomplete` report meanwhile.
 - Only one worker can use an out folder at a time.
 
 ### The worklist

@@ -132,7 +132,7 @@ And of the rest of the worker:
 - Reading uploads, including lines that break off and are sent again onto the same file, and which of those that can't be read get an alert, with comments and stray bytes anywhere.
 - What an alert says, that different cracks get different alerts, and that they go out promptly while the archive or the log is stuck.
 - That the log loses lines only while it's stuck, and counts them.
-- Saving surveys and reports, that a report is of its survey's latest version, crews uploading at once, and recovery from kills, power cuts, disk errors and a failing archive.
+- Saving surveys and reports, that a deleted survey comes back with all of its uploads, that a report is of its survey's latest version, crews uploading at once, and recovery from kills, power cuts, disk errors and a failing archive.
 - Which new cracks share a row, that different old cracks don't, that a row is ever gone, the 5 m rule, the usual order of the rows after the worse ones, and how `--by-grade` orders rows of one grade. They're compared with a slow model.
 - Which runs are waiting, including while the worker saves files and the disk fails, and `--since`.
 - That `--by-grade` applies its sort, and leaves the header, the waiting runs and the exit code as they were.

@@ -3,7 +3,7 @@
 import codec
 import json { Json }
 import sha256
-import ./inbox { Mode, Upload }
+import ./inbox { Mode, Outcome, Upload }
 import ./observations { Crack, Grade, Hour, Observation, RunId }
 import ./outbox { Outbox }
 import ./suspects { Suspect }
@@ -17,19 +17,19 @@ pub fn run(uploads: Path, out: Outbox, mode: Mode) -> Bool {
   // A severe finding never waits for the archive.
   claim never uses network
 
-  inbox.follow(uploads, mode, upload => scan(upload, out))
+  inbox.follow(uploads, mode, upload => scan(upload, out), lost: () => Set())
 }
 
-fn scan(upload: Upload, out: Outbox) -> Bool {
+fn scan(upload: Upload, out: Outbox) -> Outcome {
   _ = upload.each_arrival(arrival => match arrival {
     :observation(id, observation) => consider(id, observation, out)
     :suspect(suspect) => raise(suspect, upload, out)
   }) catch e {
     Log.line("can't raise the alerts in {upload.name}: {e}")
-    return false
+    return :failed
   }
 
-  true
+  :done(Set())
 }
 
 // Assembly calls this too, and whichever job gets there first raises the alert.

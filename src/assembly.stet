@@ -3,24 +3,24 @@ import cores
 import json
 import ./alerts
 import ./backlog { Backlog }
-import ./inbox { Mode, Skipped, Upload }
+import ./inbox { Mode, Outcome, Skipped, Upload }
 import ./observations { Observation, RunId }
 import ./outbox { Outbox }
 import ./surveys { Survey }
 import ./suspects { Suspect }
 
 pub fn run(uploads: Path, out: Outbox, mode: Mode) -> Bool {
-  inbox.follow(uploads, mode, upload => take_in(upload, out))
+  inbox.follow(uploads, mode, upload => take_in(upload, out), lost: () => Backlog.take_lost())
 }
 
-fn take_in(upload: Upload, out: Outbox) -> Bool {
+fn take_in(upload: Upload, out: Outbox) -> Outcome {
   var runs = Map<RunId, List<Observation>>(), unreadable = List<Suspect>()
   skipped = upload.each_arrival(arrival => match arrival {
     :observation(id, seen) => runs.get_or_insert(id, []).push(seen)
     :suspect(suspect) => unreadable.push(suspect)
   }) catch e {
     Log.line("can't read {upload.name}: {e}")
-    return false
+    return :failed
   }
 
   // While a file is growing, its last line is often only half there.
@@ -29,7 +29,8 @@ fn take_in(upload: Upload, out: Outbox) -> Bool {
     Log.line("{upload.name}: can't read {count} of its lines, such as line {first_line}: {reason}")
   }
 
-  extend_surveys(runs, unreadable, upload, out)
+  if not extend_surveys(runs, unreadable, upload, out) { return :failed }
+  :done(Set.of(runs.map((id, _) => id.label())))
 }
 
 fn extend_surveys(
@@ -70,7 +71,11 @@ fn extend_survey(id: RunId, arrived: [Observation], out: Outbox) {
     }
   }
 
-  saved = out.load<Survey>(:surveys, id.label()) else Survey.new(id)
+  saved = out.load<Survey>(:surveys, id.label()) else {
+    Backlog.mark_lost(id.label())  // It may have been deleted, with what other uploads added to it.
+    Survey.new(id)
+  }
+
   survey = cores.compute(() => merged(saved, arrived)) else fail NoAnswer {}
   if survey.observations.size > saved.observations.size {
     for observation in arrived { alerts.consider(id, observation, out) }

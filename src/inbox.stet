@@ -70,26 +70,41 @@ fn Upload.let_others_run(self) {
   if not tasks.yield_now() { fail io.error(@path, :canceled) }
 }
 
-// Passes each upload to `handle`, which returns false if it should be tried again. Returns false if
-// anything is left undone.
-pub fn follow(folder: Path, mode: Mode, handle: fn(Upload) -> Bool) -> Bool {
+// An upload that's done names the surveys that it was added to. One that failed is tried again.
+pub type Outcome = done(Set<Text>) | failed
+
+// Passes each upload to `handle`, and again if `lost` names a survey that it was added to. Returns
+// false if anything is left undone.
+pub fn follow(
+  folder: Path,
+  mode: Mode,
+  handle: fn(Upload) -> Outcome,
+  lost: fn() -> Set<Text>,
+) -> Bool {
   present = list(folder) else return false
   if mode is :once {
-    return present.map(entry => handle(upload(folder, entry.name, true))).all(is_done => is_done)
+    return present.map(entry => handle(upload(folder, entry.name, true))).all(it => it is :done(_))
   }
 
   now = Clock.monotonic()
-  var visits = Map.of(present, entry => (entry.name, Visit { stat: entry.stat, again_at: now }))
+  var visits = Map.of(present, entry => (entry.name, Visit { stat: entry.stat, next: :at(now) }))
   loop {
-    if tasks.sleep(poll(folder, edit visits, handle)) is not :woke { return false }
+    if tasks.sleep(poll(folder, edit visits, handle, lost)) is not :woke { return false }
   }
 }
 
 // How a file looked when it was last listed, and when to read it even if it hasn't changed.
-data Visit { stat: io.Stat, again_at: MonotonicTime? }
+data Visit { stat: io.Stat, next: NextRead }
+
+type NextRead = at(MonotonicTime) | if_lost(Set<Text>)
 
 // Returns how long to wait before the next poll.
-fn poll(folder: Path, edit visits: Map<Text, Visit>, handle: fn(Upload) -> Bool) -> Duration {
+fn poll(
+  folder: Path,
+  edit visits: Map<Text, Visit>,
+  handle: fn(Upload) -> Outcome,
+  lost: fn() -> Set<Text>,
+) -> Duration {
   present = list(folder) else return second_look
   names = Set.of(present.map(entry => entry.name))
   visits.retain((name, _) => names.has(name))
@@ -97,20 +112,32 @@ fn poll(folder: Path, edit visits: Map<Text, Visit>, handle: fn(Upload) -> Bool)
   for entry in present {
     if visits.get(entry.name)?.stat == entry.stat { continue }
     _ = handle(upload(folder, entry.name, false))  // The second look makes up for a failure.
-    visits[entry.name] = Visit { stat: entry.stat, again_at: Clock.monotonic() + second_look }
+    visits[entry.name] = Visit { stat: entry.stat, next: :at(Clock.monotonic() + second_look) }
   }
 
   // After a restart there may be many files to read again, and they mustn't hold up a new one.
   started = Clock.monotonic()
+  make_due(edit visits, lost(), started)
   for entry in present {
-    edit visit = visits[entry.name]
-    if visit.again_at is not some(due) or due > started { continue }
-    is_done = handle(upload(folder, entry.name, true))
-    visit.again_at = if is_done { none } else { Clock.monotonic() + second_look }
+    if visits[entry.name].next is not :at(due) or due > started { continue }
+    outcome = handle(upload(folder, entry.name, true))
+    make_due(edit visits, lost(), started)  // This comes first, so as to leave this upload out.
+    visits[entry.name].next = match outcome {
+      :done(surveys) => :if_lost(surveys)
+      :failed => :at(Clock.monotonic() + second_look)
+    }
+
     if Clock.monotonic() - started > poll_interval { return 0s }
   }
 
   poll_interval
+}
+
+fn make_due(edit visits: Map<Text, Visit>, lost: Set<Text>, now: MonotonicTime) {
+  if lost.is_empty() { return }
+  for _, edit visit in visits {
+    if visit.next is :if_lost(surveys) and surveys.has_any(lost) { visit.next = :at(now) }
+  }
 }
 
 fn upload(folder: Path, name: Str, is_settled: Bool) -> Upload {

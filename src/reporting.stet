@@ -58,7 +58,12 @@ fn Reporter.attempt(self, label: Str) -> Outcome {
 }
 
 fn Reporter.bring_up_to_date(self, label: Str) -> Outcome {
-  survey = @out.load<Survey>(:surveys, label) else return :done  // Someone has deleted it.
+  saved = @out.load<Survey>(:surveys, label) catch e {
+    Backlog.mark_lost(label)  // Its uploads then wait for it to be deleted.
+    fail e
+  }
+
+  survey = saved else return :done  // Someone has deleted it.
   if @is_reported(label, survey) { return :done }
   if @mode is :watch and not survey.is_complete() {
     quiet_for = Clock.now() - @out.saved_at(:surveys, label)
