@@ -1,7 +1,7 @@
 # Notes
 
 ## Open questions about the spec
-- **Should `--by-grade` put a worse crack after others of a higher grade?** Its ticket orders rows by grade, but doesn't lift rule 7, that worse cracks come first. So the rule is kept, and a crack that went from grade 1 to 2 is listed before an unchanged or new one of grade 5. If rule 7 is only meant for the usual order, worse cracks can go by grade among the rest.
+None.
 
 ## Rules that must always hold
 1. A defect is never called gone in a stretch that the crawler didn't cover. That includes one where the camera missed two or more joints in a row, but for the limits that README.md gives.
@@ -63,5 +63,5 @@
 - A run is waiting if its survey's latest version has no report, or either file is damaged. Each is named on standard error, its report is still listed if it can be read, its tunnel's `gone` rows become `unseen`, and the exit code is 1. A report whose survey was deleted is used as it stands.
 - A file counts as damaged if it can't be read, or holds another run than its name says. One whose name isn't `TUNNEL.DATE.RUN.ENTRY.json` is ignored.
 - Rows go by status as in reports, then by grade or else previous grade, highest first, and then by tunnel, `cm` and the row's text. Only a field with a comma, a quote or a line break is quoted.
-- With `--by-grade`, `worse` rows come first (rule 7) and rows printed as `gone` last. Each of those groups, and the rest between them, goes by grade or else previous grade, highest first, and then in the usual order. A row with neither grade, which the worker never writes, ends its group.
+- With `--by-grade`, `worse` rows come first (rule 7), even before others of a higher grade, and rows printed as `gone` last. Each of those groups, and the rest between them, goes by grade or else previous grade, highest first, and then in the usual order. A row with neither grade, which the worker never writes, ends its group.
 - A missing reports/ or surveys/ counts as empty. If one of them or the out folder can't be listed, or `--since` is bad, or it or `--by-grade` comes without `--worklist`, the exit code is 2 and there's no CSV. It's also 2 if standard output can't be written.
