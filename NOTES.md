@@ -1,13 +1,13 @@
 # Notes
 
 ## Open questions about the spec
-None.
+- **Should a crack that's quoted in a comment after a line's last brace count?** `{…} // was {"type":"crack","grade":5}` is just what a line that broke off in its comment looks like, with another sent after it. Rule 4 is kept, so the quoted crack gets an alert even if the line's own is mild.
 
 ## Rules that must always hold
 1. A defect is never called gone in a stretch that the crawler didn't cover. That includes one where the camera missed two or more joints in a row, but for the limits that README.md gives.
 2. Landmarks are matched in order.
 3. Each old defect matches at most one new one, and each new one at most one old one.
-4. A whole line about a crack that may be severe gets an alert, whatever comments or stray bytes it has or else is wrong with it, and never waits for the archive or the log.
+4. A whole line about a crack that may be severe gets an alert, whatever comments, stray bytes or other faults it has, and never waits for the archive or the log.
 5. No observation is lost or counted twice, however uploads are cut, repeated or reordered, and whenever the worker is stopped. A survey that's rebuilt ends up with every observation that the inbox has for its run, whether or not the worker was restarted.
 6. Every defect, old or new, is in the report, and the worsening ones come first.
 7. Every finding of every report that the worklist reads is in exactly one row, no row has two from one report, and worse cracks come first.

@@ -1,4 +1,5 @@
 # Reviews
+Bugs 1 to 4 below have since been fixed, and so has the gap about two readings that are each 8 cm out. The question about `--by-grade` is settled. Bug 5 is still open.
 
 ## 2027-01-08, of 6b6b7dc
 Three bugs were seen in the built program. No code was changed.

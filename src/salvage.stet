@@ -49,8 +49,7 @@ fn is_sent_again(earlier: Object, later: Object, line: [u8]) -> Bool {
   later.may_be_severe and line[later.start..].starts_with(line[earlier.start..later.start])
 }
 
-// What the next byte is in. `slash` and `star` follow half of the mark that opens or ends a
-// comment.
+// What the next byte is in. `slash` and `star` follow the first half of a `/*` or a `*/`.
 type Context = plain | quoted | escaped | slash | comment | star
 
 // Gives none if the object can't be whole, as when a `//` comments out the rest of the line.
@@ -99,8 +98,8 @@ fn object_at(line: [u8], start: Size, is_first: Bool, edit budget: Int) -> Objec
 }
 
 // Adds the object to `text`, without its comments and stray bytes, and returns where it ends. Stray
-// bytes between `*` and `/` may be a comment's own, as in `2*½/3`, so that way is added to
-// `others`.
+// bytes between `*` and `/` may be a comment's own, as in `2*½/3`, so reading on inside the
+// comment is added to `others`.
 fn read_to_end(
   line: [u8],
   from: Cursor,
