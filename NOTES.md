@@ -1,8 +1,5 @@
 # Notes
 
-## Open questions about the spec
-- **Should a crack that's quoted in a comment after a line's last brace count?** `{…} // was {"type":"crack","grade":5}` is just what a line that broke off in its comment looks like, with another sent after it. Rule 4 is kept, so the quoted crack gets an alert even if the line's own is mild.
-
 ## Rules that must always hold
 1. A defect is never called gone in a stretch that the crawler didn't cover. That includes one where the camera missed two or more joints in a row, but for the limits that README.md gives.
 2. Landmarks are matched in order.
@@ -24,7 +21,7 @@
 - A line may be of any length, and takes twice its size in memory. If it can't be read it takes four times, or about seven if it gets an alert. An object of over 1 GiB can't be parsed, and gets no alert.
 - A line that can't be read stays out of the survey. That's logged once its file has been still for 5 s, and doesn't change the exit code.
 - Any whole observations inside such a line are still taken, and any whole cracks that may be severe are alerted, as when a line breaks off and is sent again onto the same file. The line is logged all the same. One that's followed by a comma or a closing bracket is part of something else and isn't taken, and nor is one whose own objects are over 16 deep, unless it's the line's first.
-- An object that's quoted in a whole one's comment isn't taken. In any other comment it is, since it may be a line that was sent after a break. Where a line can be read in two ways, as when a comment has `{` and then `/*`, it gets an alert if either may be severe, and sometimes two.
+- An object that's quoted in a whole one's comment isn't taken. In any other comment it is, since it may be a line that was sent after a break. So a severe crack that's quoted after a line's last brace gets an alert. Where a line can be read in two ways, as when a comment has `{` and then `/*`, it gets an alert if either may be severe, and sometimes two.
 - So that no line can hold up the alerts, its comments are followed only until it's been gone over 64 times. An object with a comment can then be missed, but only after dozens of others on the same line have each left a comment open.
 - A crack that can't be read is mild only if every `grade` that it has is exactly 1, 2 or 3, however that number is written. It's a crack if any `type` says so. Two such texts are the same only if their bytes are, even ones that aren't UTF-8.
 - An observation has to arrive in one piece at least once. Halves that are in different files aren't joined.
