@@ -3,7 +3,7 @@
 import codec
 import json { Json }
 import sha256
-import ./inbox { Mode, Outcome, Upload }
+import ./inbox { Mode, Upload }
 import ./observations { Crack, Grade, Hour, Observation, RunId }
 import ./outbox { Outbox }
 import ./suspects { Suspect }
@@ -17,19 +17,20 @@ pub fn run(uploads: Path, out: Outbox, mode: Mode) -> Bool {
   // A severe finding never waits for the archive.
   claim never uses network
 
-  inbox.follow(uploads, mode, upload => scan(upload, out), lost: () => Set())
+  inbox.follow(uploads, mode, upload => scan(upload, out))
 }
 
-fn scan(upload: Upload, out: Outbox) -> Outcome {
+// Returns false if it failed.
+fn scan(upload: Upload, out: Outbox) -> Bool {
   _ = upload.each_arrival(arrival => match arrival {
     :observation(id, observation) => consider(id, observation, out)
     :suspect(suspect) => raise(suspect, upload, out)
   }) catch e {
     Log.line("can't raise the alerts in {upload.name}: {e}")
-    return :failed
+    return false
   }
 
-  :done(Set())
+  true
 }
 
 // Assembly calls this too, and whichever job gets there first raises the alert.

@@ -3,24 +3,26 @@ import cores
 import json
 import ./alerts
 import ./backlog { Backlog }
-import ./inbox { Mode, Outcome, Skipped, Upload }
+import ./inbox { Mode, Skipped, Upload }
 import ./observations { Observation, RunId }
 import ./outbox { Outbox }
+import ./rebuilds { Rebuilds }
 import ./surveys { Survey }
 import ./suspects { Suspect }
 
 pub fn run(uploads: Path, out: Outbox, mode: Mode) -> Bool {
-  inbox.follow(uploads, mode, upload => take_in(upload, out), lost: () => Backlog.take_lost())
+  rebuilds.follow(uploads, mode, upload => take_in(upload, out))
 }
 
-fn take_in(upload: Upload, out: Outbox) -> Outcome {
+// Returns the labels of the surveys that the upload is now in, or none if it failed.
+fn take_in(upload: Upload, out: Outbox) -> List<Text>? {
   var runs = Map<RunId, List<Observation>>(), unreadable = List<Suspect>()
   skipped = upload.each_arrival(arrival => match arrival {
     :observation(id, seen) => runs.get_or_insert(id, []).push(seen)
     :suspect(suspect) => unreadable.push(suspect)
   }) catch e {
     Log.line("can't read {upload.name}: {e}")
-    return :failed
+    return none
   }
 
   // While a file is growing, its last line is often only half there.
@@ -29,8 +31,8 @@ fn take_in(upload: Upload, out: Outbox) -> Outcome {
     Log.line("{upload.name}: can't read {count} of its lines, such as line {first_line}: {reason}")
   }
 
-  if not extend_surveys(runs, unreadable, upload, out) { return :failed }
-  :done(Set.of(runs.map((id, _) => id.label())))
+  if not extend_surveys(runs, unreadable, upload, out) { return none }
+  runs.map((id, _) => id.label())
 }
 
 fn extend_surveys(
@@ -72,7 +74,7 @@ fn extend_survey(id: RunId, arrived: [Observation], out: Outbox) {
   }
 
   saved = out.load<Survey>(:surveys, id.label()) else {
-    Backlog.mark_lost(id.label())  // It may have been deleted, with what other uploads added to it.
+    Rebuilds.recall(id.label())  // Unless the run is new, its survey has been deleted.
     Survey.new(id)
   }
 

@@ -1,7 +1,7 @@
-// The surveys whose reports may be out of date, and those that have to be made again from the
-// inbox, by label. This isn't saved, since each start looks at every survey and upload anyway.
+// The surveys whose reports may be out of date, by label. This isn't saved, since each start looks
+// at every survey anyway.
 
-pub shared port Backlog = Schedule { add, start_next, finish, is_idle, mark_lost, take_lost }
+pub shared port Backlog = Schedule { add, start_next, finish, is_idle }
 
 // `queued` has the same labels as `ready`, so that one is found quickly.
 pub type Schedule {
@@ -9,7 +9,6 @@ pub type Schedule {
   queued: Set<Text> = Set(),
   later: Map<Text, MonotonicTime> = Map(),
   running: Set<Text> = Set(),
-  lost: Set<Text> = Set(),
 }
 
 pub fn Schedule.new() -> Schedule { Schedule {} }
@@ -51,8 +50,3 @@ pub fn Schedule.finish(edit self, label: Str, again_at: MonotonicTime?) {
 pub fn Schedule.is_idle(self) -> Bool {
   @ready.is_empty() and @later.is_empty() and @running.is_empty()
 }
-
-// The survey is missing or damaged, so any uploads that were added to it have to be read again.
-pub fn Schedule.mark_lost(edit self, label: Str) { @lost.add(label) }
-
-pub fn Schedule.take_lost(edit self) -> Set<Text> { replace(edit @lost, Set()) }

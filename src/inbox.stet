@@ -70,74 +70,66 @@ fn Upload.let_others_run(self) {
   if not tasks.yield_now() { fail io.error(@path, :canceled) }
 }
 
-// An upload that's done names the surveys that it was added to. One that failed is tried again.
-pub type Outcome = done(Set<Text>) | failed
-
-// Passes each upload to `handle`, and again if `lost` names a survey that it was added to. Returns
-// false if anything is left undone.
-pub fn follow(
-  folder: Path,
-  mode: Mode,
-  handle: fn(Upload) -> Outcome,
-  lost: fn() -> Set<Text>,
-) -> Bool {
-  present = list(folder) else return false
+// Passes each upload to `handle`, which returns false if it failed. Returns false if anything is
+// left undone.
+pub fn follow(folder: Path, mode: Mode, handle: fn(Upload) -> Bool) -> Bool {
   if mode is :once {
-    return present.map(entry => handle(upload(folder, entry.name, true))).all(it => it is :done(_))
+    present = list(folder) else return false
+    return present.map(entry => handle(upload(folder, entry.name, true))).all(is_done => is_done)
   }
 
-  now = Clock.monotonic()
-  var visits = Map.of(present, entry => (entry.name, Visit { stat: entry.stat, next: :at(now) }))
+  var watcher = Watcher.start(folder) else return false
   loop {
-    if tasks.sleep(poll(folder, edit visits, handle, lost)) is not :woke { return false }
+    if tasks.sleep(watcher.poll(handle).pause) is not :woke { return false }
   }
 }
 
+pub type Watcher { folder: Path, visits: Map<Text, Visit> }
+
 // How a file looked when it was last listed, and when to read it even if it hasn't changed.
-data Visit { stat: io.Stat, next: NextRead }
+data Visit { stat: io.Stat, due: MonotonicTime? }
 
-type NextRead = at(MonotonicTime) | if_lost(Set<Text>)
+// `deleted` has the uploads that have gone since the last poll, and `pause` is how long to wait
+// before the next.
+pub data Poll { deleted: List<Text>, pause: Duration }
 
-// Returns how long to wait before the next poll.
-fn poll(
-  folder: Path,
-  edit visits: Map<Text, Visit>,
-  handle: fn(Upload) -> Outcome,
-  lost: fn() -> Set<Text>,
-) -> Duration {
-  present = list(folder) else return second_look
+// Returns none if the folder can't be listed.
+pub fn Watcher.start(folder: Path) -> Watcher? {
+  present = try list(folder)
+  now = Clock.monotonic()
+  visits = Map.of(present, entry => (entry.name, Visit { stat: entry.stat, due: now }))
+  Watcher { folder, visits }
+}
+
+// Passes on the uploads that have changed, and then those that are due. One that fails is tried
+// again later.
+pub fn Watcher.poll(edit self, handle: fn(Upload) -> Bool) -> Poll {
+  present = list(@folder) else return Poll { deleted: [], pause: second_look }
   names = Set.of(present.map(entry => entry.name))
-  visits.retain((name, _) => names.has(name))
+  deleted = @visits.filter_map((name, _) => if names.has(name) { none } else { copy name })
+  for name in deleted { @visits.swap_remove(name) }
 
   for entry in present {
-    if visits.get(entry.name)?.stat == entry.stat { continue }
-    _ = handle(upload(folder, entry.name, false))  // The second look makes up for a failure.
-    visits[entry.name] = Visit { stat: entry.stat, next: :at(Clock.monotonic() + second_look) }
+    if @visits.get(entry.name)?.stat == entry.stat { continue }
+    _ = handle(upload(@folder, entry.name, false))  // The second look makes up for a failure.
+    @visits[entry.name] = Visit { stat: entry.stat, due: Clock.monotonic() + second_look }
   }
 
   // After a restart there may be many files to read again, and they mustn't hold up a new one.
   started = Clock.monotonic()
-  make_due(edit visits, lost(), started)
   for entry in present {
-    if visits[entry.name].next is not :at(due) or due > started { continue }
-    outcome = handle(upload(folder, entry.name, true))
-    make_due(edit visits, lost(), started)  // This comes first, so as to leave this upload out.
-    visits[entry.name].next = match outcome {
-      :done(surveys) => :if_lost(surveys)
-      :failed => :at(Clock.monotonic() + second_look)
-    }
-
-    if Clock.monotonic() - started > poll_interval { return 0s }
+    if @visits[entry.name].due is not some(due) or due > started { continue }
+    is_done = handle(upload(@folder, entry.name, true))
+    @visits[entry.name].due = if is_done { none } else { Clock.monotonic() + second_look }
+    if Clock.monotonic() - started > poll_interval { return Poll { deleted, pause: 0s } }
   }
 
-  poll_interval
+  Poll { deleted, pause: poll_interval }
 }
 
-fn make_due(edit visits: Map<Text, Visit>, lost: Set<Text>, now: MonotonicTime) {
-  if lost.is_empty() { return }
-  for _, edit visit in visits {
-    if visit.next is :if_lost(surveys) and surveys.has_any(lost) { visit.next = :at(now) }
-  }
+// Makes an upload due at once, if it's still there.
+pub fn Watcher.read_again(edit self, name: Str) {
+  if edit @visits.get(name) is some(visit) { visit.due = Clock.monotonic() }
 }
 
 fn upload(folder: Path, name: Str, is_settled: Bool) -> Upload {

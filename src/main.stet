@@ -15,6 +15,7 @@ import ./assembly
 import ./backlog { Backlog, Schedule }
 import ./logbook { Logbook, Pending }
 import ./outbox { Outbox }
+import ./rebuilds { Ledger, Rebuilds }
 import ./reporting { Reporter }
 import ./worklist
 
@@ -64,7 +65,7 @@ fn run(options: Options) -> Bool {
     fail error.other("another worker is using --out")
   }
 
-  with Backlog = Schedule.new() {
+  with Backlog = Schedule.new(), Rebuilds = Ledger.new() {
     // The last worker may have stopped between saving a survey and saving its report.
     for label in reporter.out.labels(:surveys) { Backlog.add(label) }
 

@@ -1418,3 +1418,20 @@ test "a sound survey that's deleted stays so, until more of its run arrives" {
     expect becomes_true(15s, () => verdict("a") == "c1 worse, c2 gone")
   })
 }
+
+test "a rebuild reads the survey's other uploads once more, and no upload besides" {
+  with_machine(() => {
+    write_file("in/1.jsonl", joints("a", [1]) + "oops\n")
+    write_file("in/b.jsonl", joints("b", [1]) + "oops\n")
+    process = start_command(worker())
+    wait(7s)
+    write_file("in/2.jsonl", joints("a", [2]) + "oops\n")
+    wait(1s)
+    remove_file(survey_file("a"))  // The second look at 2.jsonl finds it missing.
+    wait(1m)
+    expect saved("a") == [1, 2]
+
+    // The bad line is logged each time that its upload is read after it has settled.
+    expect ["1", "2", "b"].map(name => process.stderr().count("{name}.jsonl")) == [2, 1, 1]
+  })
+}

@@ -11,6 +11,7 @@ import ./backlog { Backlog }
 import ./baseline { Baseline }
 import ./inbox { Mode }
 import ./outbox { Outbox }
+import ./rebuilds { Rebuilds }
 import ./report { Report, Status }
 import ./surveys { Survey }
 
@@ -59,7 +60,7 @@ fn Reporter.attempt(self, label: Str) -> Outcome {
 
 fn Reporter.bring_up_to_date(self, label: Str) -> Outcome {
   saved = @out.load<Survey>(:surveys, label) catch e {
-    Backlog.mark_lost(label)  // Its uploads then wait for it to be deleted.
+    Rebuilds.recall(label)  // Its uploads then wait for it to be deleted.
     fail e
   }
 
