@@ -7,6 +7,7 @@ import ./observations
 import ./report { Report }
 import ./samples { gone, matched, new_crack, report_of, unseen }
 import ./surveys { Survey }
+import ./uploads { bad_clock, joint, joints, line, lines_of, object, severe, whole_run }
 import server/scenarios {
   CommandResult, FakeResponse, PeerRequest, Peers, becomes_true, checkpoint, main_host,
   peer_address, read_file, remove_file, run_command, set_disk_fault, set_peer, start_command, wait,
@@ -50,14 +51,6 @@ fn with_machine(scene: fn()) {
   _ = peer_address("archive")
   scenarios.run(main, autostart: false, files: [("in/film.mp4", "not an upload")], scene)
 }
-
-fn line(run: Str, seq: Int, cm: Int, sight: Str) -> Text {
-  id = `{"tunnel":"fleet","date":"2027-01-07","entry":"upstream","run":"` + run
-  id + `","seq":` + "{seq}" + `,"cm":` + "{cm}" + `,"type":` + sight + "}\n"
-}
-
-const joint = `"joint"`
-const severe = `"crack","grade":5,"clock":12`
 
 fn names_in(shelf: Str) -> List<Text> {
   main_host()
@@ -148,9 +141,6 @@ fn unreadable_alerts() -> List<Unreadable> {
     .sorted_by(alert => alert.line)
 }
 
-const a1 = `{"tunnel":"fleet-12","date":"2027-01-07","run":"a1","entry":"upstream",`
-const bad_clock = a1 + `"seq":1,"cm":240,"type":"crack","grade":5,"clock":0}`
-
 // Returns the log. Lines that can't be read don't change the exit code, or make a survey.
 fn upload_unreadable(name: Str, contents: [u8]) -> Text {
   write_file("in/{name}", contents)
@@ -185,9 +175,9 @@ test "so does one whose note isn't UTF-8, and another byte there makes another a
 
 test "so does one inside a broken line, and one whose grade isn't a number" {
   with_machine(() => {
-    first = a1 + `"seq":1,"cm":10.5,"type":"crack","grade":4}`
-    second = a1 + `"seq":2,"cm":300,"type":"crack","grade":"4"}`
-    broken = `{"tunnel":"fleet-12","date":"2027-01-07",`
+    first = object("a1", `"seq":1,"cm":10.5,"type":"crack","grade":4`)
+    second = object("a1", `"seq":2,"cm":300,"type":"crack","grade":"4"`)
+    broken = first.cut_text(`"run"`).0
     expect upload_unreadable("a.jsonl", "{broken}{first}\n{second}\n").count("SEVERE") == 2
     expect unreadable_alerts().map(alert => alert.line) == [first, second]
   })
@@ -196,9 +186,9 @@ test "so does one inside a broken line, and one whose grade isn't a number" {
 test "a mild crack, a side pipe and a crack that breaks off get none" {
   with_machine(() => {
     lines = [
-      a1 + `"seq":1,"cm":240,"type":"crack","grade":3,"clock":0}`,
-      a1 + `"seq":2,"cm":300,"type":"side_pipe","grade":5,"clock":0}`,
-      a1 + `"seq":3,"cm":400,"type":"crack","grade":5`,
+      object("a1", `"seq":1,"cm":240,"type":"crack","grade":3,"clock":0`),
+      object("a1", `"seq":2,"cm":300,"type":"side_pipe","grade":5,"clock":0`),
+      object("a1", `"seq":3,"cm":400,"type":"crack","grade":5`).trim_suffix("}"),
     ]
     expect not upload_unreadable("a.jsonl", lines.join("\n")).contains("SEVERE")
     expect names_in("alerts").is_empty()
@@ -207,7 +197,7 @@ test "a mild crack, a side pipe and a crack that breaks off get none" {
 
 test "one with no grade gets an alert, and its tunnel's name can't choose the file" {
   with_machine(() => {
-    text = a1.replace("fleet-12", "../TQ3180/1201") + `"seq":1,"cm":240,"type":"crack"}`
+    text = object("a1", `"seq":1,"cm":240,"type":"crack"`, "../TQ3180/1201")
     expect upload_unreadable("a.jsonl", "{text}\n").contains("SEVERE")
     expect unreadable_alerts().map(alert => alert.line) == [text]
     expect main_host().edit_disk(disk => disk.files.keys()).sorted()
@@ -224,9 +214,6 @@ test "a line that's corrected gets its ordinary alert too" {
   })
 }
 
-const plain_crack = `{"tunnel":"t","date":"2027-01-07","run":"a","entry":"upstream",`
-  + `"seq":1,"cm":100,"type":"crack","grade":5,"clock":3}`
-
 // The `~` stands for a byte that isn't UTF-8.
 table Noise     | before: Str | after: Str {
   two_comments  | "3}"        | `3 /* 6" pipe */} // x`
@@ -240,8 +227,9 @@ table Noise     | before: Str | after: Str {
 test "a comment or a stray byte doesn't cost a severe crack its alert, or give a mild one any" {
   with_machine(() => {
     (noise, grade) = (each(Noise.all), each(5, 2))
-    whole = plain_crack.replace(":5", ":{grade}").replace(noise.before, noise.after)
-    text = if noise is :after_a_break { "{whole[..30]}{whole}\n" } else { "{whole}\n" }
+    plain = line("a", 1, 100, "\"crack\",\"grade\":{grade},\"clock\":3")
+    whole = plain.replace(noise.before, noise.after)
+    text = if noise is :after_a_break { whole[..30] + whole } else { whole }
     bytes = text.bytes.map(byte => if byte == '~' { u8(0xFF) } else { byte })
 
     owed = if grade == 5 { 1 } else { 0 }
@@ -305,8 +293,8 @@ test "whatever else is wrong with a whole crack, it has an alert just if it may 
 ) {
   var text = "", owed = List<Int>()
   for at, (kind, grade, flaw, framing) in sent {
-    members = "{a1[1..]}\"seq\":{at + 1},{kind.members}{grade.members}{flaw.members}"
-    text.add(framing.before + members + framing.after)
+    whole = object("a1", "\"seq\":{at + 1},{kind.members}{grade.members}{flaw.members}")
+    text.add(framing.before + whole[1..whole.size - 1] + framing.after)
     if framing.is_whole and kind.is_crack and not grade.is_mild { owed.push(at + 1) }
   }
 
@@ -339,10 +327,6 @@ fn label(run: Str) -> Text { "fleet.2027-01-07.{run}.upstream" }
 fn saved(run: Str) -> List<Int> {
   text = read_file("out/surveys/{label(run)}.json") else return []
   json.decode<Survey>(text).observations.map(each => Int(each.seq))
-}
-
-fn joints(run: Str, numbers: [Int]) -> Text {
-  numbers.map(seq => line(run, seq, 100 * seq, joint)).join("")
 }
 
 test "a run is put together from pieces, which can be deleted once they've been read" {
@@ -396,17 +380,6 @@ test "a damaged survey is left alone, and holds up neither its alerts nor other 
 }
 
 // ## Reports
-
-// A whole run, in which c1 has got worse and c2 has been mended.
-fn whole_run(run: Str) -> List<Text> {
-  [
-    line(run, 1, 205, `"crack","grade":4`),
-    line(run, 2, 505, joint),
-    line(run, 3, 1090, `"side_pipe","clock":3`),
-    line(run, 4, 1590, joint),
-    line(run, 5, 2090, `"manhole"`),
-  ]
-}
 
 fn verdict(run: Str) -> Text {
   text = read_file("out/reports/{label(run)}.json") else return "no report"
@@ -465,7 +438,7 @@ test "a run that goes quiet is reported as it stands, and again when the rest ar
 
 test "the files of a run keep the end that its crew named, even if that's the wrong one" {
   with_machine(() => {
-    write_file("in/a.jsonl", whole_run("a").join("").replace("upstream", "downstream"))
+    write_file("in/a.jsonl", whole_run("a", entry: :downstream).join(""))
     result = run_command("{worker()} --once")
     expect result.stderr.contains("1 worse, 0 new, 1 unseen, 0 gone, 0 no_worse, wrong_end\n")
 
@@ -479,7 +452,7 @@ test "the files of a run keep the end that its crew named, even if that's the wr
 
 test "a tunnel that the archive doesn't know gets a first report" {
   with_machine(() => {
-    write_file("in/a.jsonl", whole_run("a").join("").replace("fleet", "tyburn"))
+    write_file("in/a.jsonl", whole_run("a", "tyburn").join(""))
     result = run_command("{worker()} --once")
     expect result.exit_code == 0 and result.stderr.contains("1 new, 0 unseen, 0 gone")
     expect result.stderr.contains("no_earlier_survey")
@@ -1205,19 +1178,19 @@ test "--by-grade needs --worklist, and starts no worker" {
 
 test "an old crack with a lookalike 280 cm away is unseen, in its report and in the worklist" {
   with_machine(() => {
-    lines = [
-      line("a", 1, 600, joint),
-      line("a", 2, 800, `"side_pipe","clock":2`),
-      line("a", 3, 1100, joint),
-      line("a", 4, 1600, joint),
-      line("a", 5, 1630, `"crack","grade":2,"clock":12`),
-      line("a", 6, 1820, `"side_pipe","clock":3`),
-      line("a", 7, 2100, joint),
-      line("a", 8, 2600, joint),
-      line("a", 9, 3100, `"manhole"`),
+    sights: List<(Int, Text)> = [
+      (600, joint),
+      (800, `"side_pipe","clock":2`),
+      (1100, joint),
+      (1600, joint),
+      (1630, `"crack","grade":2,"clock":12`),
+      (1820, `"side_pipe","clock":3`),
+      (2100, joint),
+      (2600, joint),
+      (3100, `"manhole"`),
     ]
 
-    write_file("in/a.jsonl", lines.join("").replace("fleet", "effra"))
+    write_file("in/a.jsonl", lines_of("a", sights, "effra").join(""))
     expect run_command("{worker()} --once").exit_code == 0
     expect run_worklist() == listing("""
       new,effra,,1530,upstream,12,,2,2027-01-07.a.upstream#5,
@@ -1300,8 +1273,7 @@ fn neckinger_run() -> List<Text> {
   ]
 
   for cm in 500..6000 by 500 { sights.push((cm, joint)) }
-  sights.sort()
-  List.filled_by(15, i => line("a", i + 1, sights[i].0, sights[i].1).replace("fleet", "neckinger"))
+  lines_of("a", sights.sorted(), "neckinger")
 }
 
 test "a damaged survey that's deleted comes back with both of its uploads" {
