@@ -3,6 +3,11 @@ import codec
 import json { Json }
 import sha256
 import tasks
+import ./machine {
+  FakeArchive, change_file, file_on, has_survey, header, label, listing, names_in, report_file,
+  run_worklist, save_report, saved, survey_file, verdict, waiting_in, with_machine, work_once,
+  worker,
+}
 import ./observations
 import ./report { Report }
 import ./samples { gone, matched, new_crack, report_of, unseen }
@@ -15,58 +20,16 @@ import server/scenarios {
 }
 
 with scenarios
-
-// The archive knows three tunnels. Most tests use fleet, which is 20 m long and has two cracks.
-data FakeArchive {}
-
-const fleet = `{"tunnel":"fleet","date":"2025-06-01","length_cm":2000,"joints":[500,1500],`
-  + `"side_pipes":[{"cm":1000,"clock":3}],`
-  + `"cracks":[{"id":"c1","cm":200,"grade":1},{"id":"c2","cm":1700,"grade":2}]}`
-
-const effra = `{"tunnel":"effra","date":"2025-06-01","length_cm":3000,`
-  + `"joints":[500,1000,1500,2000,2500],"side_pipes":[{"cm":700,"clock":2},{"cm":1720,"clock":3}],`
-  + `"cracks":[{"id":"B","cm":1250,"grade":1,"clock":12}]}`
-
-const neckinger = `{"tunnel":"neckinger","date":"2025-06-01","length_cm":6000,`
-  + `"joints":[500,1000,1500,2000,2500,3000,3500,4000,4500,5000,5500],`
-  + `"side_pipes":[{"cm":1200,"clock":2},{"cm":1720,"clock":3}],`
-  + `"cracks":[{"id":"A","cm":800,"grade":2,"clock":3},{"id":"B","cm":4300,"grade":2,"clock":9}]}`
-
-FakeArchive is Peers {
-  fn respond(self, request: PeerRequest) -> FakeResponse {
-    match request.route {
-      ["GET", "tunnels", "fleet", "previous"] => FakeResponse { body: fleet }
-      ["GET", "tunnels", "effra", "previous"] => FakeResponse { body: effra }
-      ["GET", "tunnels", "neckinger", "previous"] => FakeResponse { body: neckinger }
-      else => FakeResponse { status: 404 }
-    }
-  }
-}
-
 with Peers = FakeArchive {}
-
-fn worker() -> Text { "--inbox in --out out --archive {peer_address("archive")}" }
-
-fn with_machine(scene: fn()) {
-  _ = peer_address("archive")
-  scenarios.run(main, autostart: false, files: [("in/film.mp4", "not an upload")], scene)
-}
-
-fn names_in(shelf: Str) -> List<Text> {
-  main_host()
-    .edit_disk(disk => disk.files.keys())
-    .filter_map(path => path.strip_prefix("out/{shelf}/")?.strip_suffix(".json").map(it => copy it))
-    .sorted()
-}
 
 // ## Alerts
 
 test "a severe crack gets an alert, and a milder one doesn't" {
   with_machine(() => {
     write_file("in/a.jsonl", line("a", 1, 50, `"crack","grade":3`) + line("a", 2, 90, severe))
-    expect run_command("{worker()} --once").exit_code == 0
+    work_once()
     expect names_in("alerts") == ["fleet.2027-01-07.a.upstream.seq2.cm90.grade5.clock12"]
-    expect read_file("out/alerts/{names_in("alerts")[0]}.json")
+    expect read_file(file_on("alerts", names_in("alerts")[0]))
       == `{"survey":{"tunnel":"fleet","date":"2027-01-07","run":"a","entry":"upstream"},`
         + `"seq":2,"cable_cm":90,"grade":5,"clock":12}`
         + "\n"
@@ -93,7 +56,7 @@ test "an alert goes out as soon as its line is whole, and only once" {
 test "a damaged line or a rival observation doesn't hide a severe crack" {
   with_machine(() => {
     write_file("in/a.jsonl", "\{oops\n" + line("a", 2, 90, severe) + line("a", 2, 95, severe))
-    expect run_command("{worker()} --once").exit_code == 0
+    work_once()
     expect names_in("alerts").size == 2
   })
 }
@@ -113,7 +76,7 @@ test "severe cracks that differ in just one thing each get an alert" {
       (`,"clock":12`, ""),
     ].map(((before, after)) => first.replace(before, after))
     write_file("in/a.jsonl", first + others.join(""))
-    expect run_command("{worker()} --once").exit_code == 0
+    work_once()
     expect names_in("alerts").size == 10
   })
 }
@@ -137,7 +100,7 @@ data Unreadable is Json { upload: Text, line: Text, reason: Text }
 
 fn unreadable_alerts() -> List<Unreadable> {
   names_in("alerts")
-    .filter_map(name => json.try_decode<Unreadable>(read_file("out/alerts/{name}.json") else ""))
+    .filter_map(name => json.try_decode<Unreadable>(read_file(file_on("alerts", name)) else ""))
     .sorted_by(alert => alert.line)
 }
 
@@ -201,7 +164,7 @@ test "one with no grade gets an alert, and its tunnel's name can't choose the fi
     expect upload_unreadable("a.jsonl", "{text}\n").contains("SEVERE")
     expect unreadable_alerts().map(alert => alert.line) == [text]
     expect main_host().edit_disk(disk => disk.files.keys()).sorted()
-      == ["in/a.jsonl", "in/film.mp4", "out/alerts/{names_in("alerts")[0]}.json"]
+      == ["in/a.jsonl", "in/film.mp4", file_on("alerts", names_in("alerts")[0])]
   })
 }
 
@@ -209,7 +172,7 @@ test "a line that's corrected gets its ordinary alert too" {
   with_machine(() => {
     _ = upload_unreadable("a.jsonl", bad_clock)
     write_file("in/a.jsonl", bad_clock.replace(`"clock":0`, `"clock":12`))
-    expect run_command("{worker()} --once").exit_code == 0
+    work_once()
     expect names_in("alerts").size == 2 and unreadable_alerts().size == 1
   })
 }
@@ -300,9 +263,9 @@ test "whatever else is wrong with a whole crack, it has an alert just if it may 
 
   with_machine(() => {
     write_file("in/a.jsonl", text.bytes.map(byte => if byte == '~' { u8(0xB0) } else { byte }))
-    expect run_command("{worker()} --once").exit_code == 0
+    work_once()
     alerted = names_in("alerts").filter_map(name => {
-      alert = (try read_file("out/alerts/{name}.json")).replace("\\", "")
+      alert = (try read_file(file_on("alerts", name))).replace("\\", "")
       (try alert.cut_text(`"seq":`).1).cut(',').0.to_int()
     })
 
@@ -321,22 +284,14 @@ test "a whole line gets its alert however deep it is" {
 
 // ## Assembly
 
-fn label(run: Str) -> Text { "fleet.2027-01-07.{run}.upstream" }
-
-// The numbers of the observations that have been saved for a run.
-fn saved(run: Str) -> List<Int> {
-  text = read_file("out/surveys/{label(run)}.json") else return []
-  json.decode<Survey>(text).observations.map(each => Int(each.seq))
-}
-
 test "a run is put together from pieces, which can be deleted once they've been read" {
   with_machine(() => {
     write_file("in/late.jsonl", joints("a", [4, 3]) + joints("b", [1]))
-    expect run_command("{worker()} --once").exit_code == 0
+    work_once()
     remove_file("in/late.jsonl")
 
     write_file("in/early.jsonl", joints("a", [1, 2, 3]))
-    expect run_command("{worker()} --once").exit_code == 0
+    work_once()
     expect saved("a") == [1, 2, 3, 4] and saved("b") == [1]
   })
 }
@@ -370,25 +325,16 @@ test "a line that breaks off, and is sent again onto the same file, is alerted a
 
 test "a damaged survey is left alone, and holds up neither its alerts nor other runs" {
   with_machine(() => {
-    write_file("out/surveys/{label("a")}.json", "damaged")
+    write_file(survey_file("a"), "damaged")
     write_file("in/both.jsonl", line("a", 1, 90, severe) + joints("b", [1]))
     result = run_command("{worker()} --once")
     expect result.exit_code == 1 and result.stderr.contains("can't add to the survey")
-    expect read_file("out/surveys/{label("a")}.json") == "damaged"
+    expect read_file(survey_file("a")) == "damaged"
     expect names_in("alerts").size == 1 and saved("b") == [1]
   })
 }
 
 // ## Reports
-
-fn verdict(run: Str) -> Text {
-  text = read_file("out/reports/{label(run)}.json") else return "no report"
-  result = json.decode<Report>(text)
-  (
-    result.findings.map(each => "{each.id else "-"} {each.status.name}")
-      + result.warnings.map(each => "{each.name}")
-  ).join(", ")
-}
 
 test "a complete run is reported without delay" {
   with_machine(() => {
@@ -403,10 +349,10 @@ test "a complete run is reported without delay" {
 test "a report's file has all that an engineer needs" {
   with_machine(() => {
     write_file("in/a.jsonl", whole_run("a").join(""))
-    expect run_command("{worker()} --once").exit_code == 0
-    survey = read_file("out/surveys/{label("a")}.json") else ""
+    work_once()
+    survey = read_file(survey_file("a")) else ""
     expect json.equals(
-      read_file("out/reports/{label("a")}.json") else "",
+      read_file(report_file("a")) else "",
       `{"survey":{"tunnel":"fleet","date":"2027-01-07","run":"a","entry":"upstream"},`
         + `"observations":5,"compared_with":"2025-06-01","measured_from":"upstream",`
         + `"warnings":[],"covered":[{"from_cm":0,"to_cm":2000}],"findings":[`
@@ -445,8 +391,7 @@ test "the files of a run keep the end that its crew named, even if that's the wr
     named = "fleet.2027-01-07.a.downstream"
     expect names_in("alerts") == ["{named}.seq1.cm205.grade4"]
     expect names_in("surveys") == [named] and names_in("reports") == [named]
-    expect json.decode<Report>(read_file("out/reports/{named}.json") else "").survey.label()
-      == named
+    expect json.decode<Report>(read_file(file_on("reports", named)) else "").survey.label() == named
   })
 }
 
@@ -469,7 +414,7 @@ test "what the archive failed for is reported next time, and only then" {
     remove_file("in/a.jsonl")
     set_peer("archive", :ok)
     since = checkpoint()
-    for _ in 0..2 { expect run_command("{worker()} --once").exit_code == 0 }
+    for _ in 0..2 { work_once() }
     expect verdict("a") == "c1 worse, c2 gone" and since.outgoing_calls("GET").size == 1
   })
 }
@@ -477,12 +422,16 @@ test "what the archive failed for is reported next time, and only then" {
 test "a report that's deleted or damaged is made again from its survey" {
   with_machine(() => {
     write_file("in/a.jsonl", whole_run("a").join(""))
-    expect run_command("{worker()} --once").exit_code == 0
+    work_once()
     remove_file("in/a.jsonl")
 
-    report_file = "out/reports/{label("a")}.json"
-    if each(true, false) { remove_file(report_file) } else { write_file(report_file, "damaged") }
-    expect run_command("{worker()} --once").exit_code == 0
+    if each(true, false) {
+      remove_file(report_file("a"))
+    } else {
+      write_file(report_file("a"), "damaged")
+    }
+
+    work_once()
     expect verdict("a") == "c1 worse, c2 gone"
   })
 }
@@ -490,12 +439,12 @@ test "a report that's deleted or damaged is made again from its survey" {
 test "a report that has no survey_sha256 is kept until its survey grows" {
   with_machine(() => {
     write_file("in/a.jsonl", whole_run("a")[..3].join(""))
-    write_file("out/reports/{label("a")}.json", `{"observations":3}`)
-    expect run_command("{worker()} --once").exit_code == 0
-    expect read_file("out/reports/{label("a")}.json") == `{"observations":3}`
+    write_file(report_file("a"), `{"observations":3}`)
+    work_once()
+    expect read_file(report_file("a")) == `{"observations":3}`
 
     write_file("in/a.jsonl", whole_run("a").join(""))
-    expect run_command("{worker()} --once").exit_code == 0
+    work_once()
     expect verdict("a") == "c1 worse, c2 gone"
   })
 }
@@ -503,12 +452,12 @@ test "a report that has no survey_sha256 is kept until its survey grows" {
 test "a survey that's rebuilt from a corrected upload gets a new report" {
   with_machine(() => {
     write_file("in/a.jsonl", whole_run("a").join("").replace(`"grade":4`, `"grade":1`))
-    expect run_command("{worker()} --once").exit_code == 0
+    work_once()
     expect verdict("a") == "c2 gone, c1 no_worse"
 
     write_file("in/a.jsonl", whole_run("a").join(""))
-    remove_file("out/surveys/{label("a")}.json")
-    expect run_command("{worker()} --once").exit_code == 0
+    remove_file(survey_file("a"))
+    work_once()
     expect verdict("a") == "c1 worse, c2 gone"
   })
 }
@@ -521,20 +470,17 @@ test "whatever came before, a report is the one that its survey would get afresh
 ) {
   with_machine(() => {
     for Correction { place, grade, deletes_survey } in corrections {
-      if deletes_survey and not saved("a").is_empty() {
-        remove_file("out/surveys/{label("a")}.json")
-      }
+      if deletes_survey and not saved("a").is_empty() { remove_file(survey_file("a")) }
 
       crack = line("a", 1, 200 * place, `"crack","grade":` + "{grade}")
       write_file("in/a.jsonl", crack + whole_run("a")[1..].join(""))
-      expect run_command("{worker()} --once").exit_code == 0
+      work_once()
     }
 
-    report_file = "out/reports/{label("a")}.json"
-    kept = read_file(report_file)
-    remove_file(report_file)
-    expect run_command("{worker()} --once").exit_code == 0
-    expect read_file(report_file) == kept
+    kept = read_file(report_file("a"))
+    remove_file(report_file("a"))
+    work_once()
+    expect read_file(report_file("a")) == kept
   })
 }
 
@@ -608,7 +554,7 @@ test "whatever fails, the next run finishes the work" {
     write_file("in/a-1.jsonl", whole_run("a")[..3].join(""))
     write_file("in/a-2.jsonl", whole_run("a")[2..].join(""))
     first = simulate(() => run_command("{worker()} --once --archive-timeout 10s"))
-    if first.exit_code != 0 { expect run_command("{worker()} --once").exit_code == 0 }
+    if first.exit_code != 0 { work_once() }
 
     expect verdict("a") == "c1 worse, c2 gone"
     expect saved("a") == [1, 2, 3, 4, 5] and names_in("alerts").size == 1
@@ -618,12 +564,12 @@ test "whatever fails, the next run finishes the work" {
 test "whatever fails, a survey keeps what came from uploads that have since been deleted" {
   with_machine(() => {
     write_file("in/a-1.jsonl", whole_run("a")[..3].join(""))
-    expect run_command("{worker()} --once").exit_code == 0
+    work_once()
     remove_file("in/a-1.jsonl")
 
     write_file("in/a-2.jsonl", whole_run("a")[3..].join(""))
     second = simulate(() => run_command("{worker()} --once --archive-timeout 10s"))
-    if second.exit_code != 0 { expect run_command("{worker()} --once").exit_code == 0 }
+    if second.exit_code != 0 { work_once() }
     expect saved("a") == [1, 2, 3, 4, 5] and verdict("a") == "c1 worse, c2 gone"
   })
 }
@@ -722,26 +668,6 @@ test "a worker needs an inbox and an archive" {
 }
 
 // ## The worklist
-
-const header = "status,tunnel,id,cm,measured_from,clock,previous_grade,grade,seen_in,warnings\n"
-
-// Its survey_sha256 is that of no survey.
-fn save_report(report: Report) {
-  write_file(
-    "out/reports/{report.survey.label()}.json",
-    json.encode(report).trim_suffix("}") + `,"survey_sha256":"` + "0".repeat(64) + "\"}\n",
-  )
-}
-
-// Also checks that nothing on the disk is changed.
-fn run_worklist(options: Str = "") -> CommandResult {
-  before = main_host().edit_disk(disk => disk.changes_tried)
-  result = run_command("--worklist --out out {options}")
-  expect main_host().edit_disk(disk => disk.changes_tried) == before
-  result
-}
-
-fn listing(rows: Str) -> CommandResult { CommandResult { stdout: "{header}{rows}\n" } }
 
 test "the worklist ranks cracks across tunnels" {
   with_machine(() => {
@@ -923,17 +849,10 @@ test "there's no worklist for a folder that can't be read" {
 
 // ## Runs that the worklist is waiting for
 
-// The runs that standard error names.
-fn waiting_in(result: CommandResult) -> List<Text> {
-  result.stderr.lines()
-    .map(text => copy text.trim_prefix("WAITING ").cut(':').0.trim_chars("\""))
-    .sorted()
-}
-
 fn save_survey_of_one_joint(name: Str) {
   var survey = Survey.new(observations.RunId.from_label(name) else panic("that isn't a label"))
   survey.add([samples.joint(1, 500)])
-  write_file("out/surveys/{name}.json", json.encode(survey))
+  write_file(file_on("surveys", name), json.encode(survey))
 }
 
 test "a tunnel with a run that has no report, a damaged one or an old one has nothing gone" {
@@ -944,7 +863,7 @@ test "a tunnel with a run that has no report, a damaged one or an old one has no
     }
 
     save_survey_of_one_joint("t.2027-01-07.b.downstream")
-    write_file("out/reports/u.2027-01-07.b.downstream.json", `{"survey":`)
+    write_file(report_file("b", "u", :downstream), `{"survey":`)
     var waiting: List<Text> = ["t.2027-01-07.b.downstream", "u.2027-01-07.b.downstream"]
 
     has_v_changed = each(false, true)
@@ -977,21 +896,13 @@ fn whole_run_listing(status: Str) -> CommandResult {
     """)
 }
 
-fn report_on_whole_run() {
-  write_file("in/a.jsonl", whole_run("a").join(""))
-  expect run_command("{worker()} --once").exit_code == 0
-}
-
-fn change_file(path: Str, change: fn(Str) -> Text) {
-  write_file(path, change(read_file(path) else panic("there's no such file")))
-}
-
 test "a run isn't waiting if its report is of its survey, or the survey has been deleted" {
   with_machine(() => {
-    report_on_whole_run()
-    if each(true, false) { remove_file("out/surveys/{label("a")}.json") }
+    write_file("in/a.jsonl", whole_run("a").join(""))
+    work_once()
+    if each(true, false) { remove_file(survey_file("a")) }
     if each(true, false) {
-      change_file("out/reports/{label("a")}.json", text => text.replace("survey_sha256", "other"))
+      change_file(report_file("a"), text => text.replace("survey_sha256", "other"))
     }
 
     expect run_worklist() == whole_run_listing("gone")
@@ -1000,8 +911,9 @@ test "a run isn't waiting if its report is of its survey, or the survey has been
 
 test "a report is still listed if its survey is damaged, unreadable or another version" {
   with_machine(() => {
-    report_on_whole_run()
-    path = "out/surveys/{label("a")}.json"
+    write_file("in/a.jsonl", whole_run("a").join(""))
+    work_once()
+    path = survey_file("a")
     match each(1..=4) {
       1 => write_file(path, "damaged")
       2 => main_host().edit_disk(disk => disk.denied.push(path))
@@ -1017,9 +929,10 @@ test "a report is still listed if its survey is damaged, unreadable or another v
 
 test "a report that's copied to another run's name isn't taken for that run's" {
   with_machine(() => {
-    report_on_whole_run()
-    text = read_file("out/reports/{label("a")}.json") else ""
-    write_file("out/reports/{label("b")}.json", text)
+    write_file("in/a.jsonl", whole_run("a").join(""))
+    work_once()
+    text = read_file(report_file("a")) else ""
+    write_file(report_file("b"), text)
 
     result = run_worklist()
     expect result.exit_code == 1 and waiting_in(result) == [label("b")]
@@ -1145,7 +1058,7 @@ test "with --by-grade, a gone that a waiting run holds back goes by its previous
     in_u = [gone("B", 300, 3, 5), matched("C", 1700, 9, (3, 3), 10)]
     save_report(report_of("t.2027-01-07.a.upstream", in_t))
     save_report(report_of("u.2027-01-07.a.upstream", in_u))
-    write_file("out/reports/t.2027-01-07.b.downstream.json", `{"survey":{"tunnel":"t",`)
+    write_file(report_file("b", "t", :downstream), `{"survey":{"tunnel":"t",`)
 
     result = run_worklist("--by-grade")
     expect result.exit_code == 1 and waiting_in(result) == ["t.2027-01-07.b.downstream"]
@@ -1191,7 +1104,7 @@ test "an old crack with a lookalike 280 cm away is unseen, in its report and in 
     ]
 
     write_file("in/a.jsonl", lines_of("a", sights, "effra").join(""))
-    expect run_command("{worker()} --once").exit_code == 0
+    work_once()
     expect run_worklist() == listing("""
       new,effra,,1530,upstream,12,,2,2027-01-07.a.upstream#5,
       unseen,effra,B,1250,upstream,12,1,,,
@@ -1252,7 +1165,8 @@ test "whatever fails, worklists that are made as the worker saves don't call a s
 test "whatever fails, a worklist that exits with 0 is whole, and no other has a wrong gone" {
   with_machine(() => {
     write_file("in/b.jsonl", second_opinion())
-    report_on_whole_run()
+    write_file("in/a.jsonl", whole_run("a").join(""))
+    work_once()
     whole = run_worklist()
     expect whole.exit_code == 0 and whole.stdout.contains("no_worse,fleet,c2")
 
@@ -1278,17 +1192,17 @@ fn neckinger_run() -> List<Text> {
 
 test "a damaged survey that's deleted comes back with both of its uploads" {
   with_machine(() => {
-    name = "neckinger.2027-01-07.a.upstream"
+    survey = survey_file("a", "neckinger")
     write_file("in/1.jsonl", neckinger_run()[..7].join(""))
     process = start_command("{worker()} --patience 1s")
     wait(7s)
-    change_file("out/surveys/{name}.json", text => copy text[..50])
+    change_file(survey, text => copy text[..50])
     write_file("in/2.jsonl", neckinger_run()[7..].join(""))
     expect becomes_true(1s, () => process.stderr().contains("can't add to the survey"))
 
-    remove_file("out/surveys/{name}.json")
+    remove_file(survey)
     wait(15s)
-    expect json.decode<Report>(read_file("out/reports/{name}.json") else "").observations == 15
+    expect json.decode<Report>(read_file(report_file("a", "neckinger")) else "").observations == 15
     expect run_worklist() == listing("""
       worse,neckinger,A,800,upstream,3,2,3,2027-01-07.a.upstream#2,
       gone,neckinger,B,4300,upstream,9,2,,,
@@ -1339,9 +1253,6 @@ test "whatever came before, a survey that's there ends up with all that the inbo
     }
   })
 }
-
-fn survey_file(run: Str) -> Text { "out/surveys/{label(run)}.json" }
-fn has_survey(run: Str) -> Bool { read_file(survey_file(run)) is not none }
 
 // Leaves a worker running, with the first two pieces of a run read for the last time.
 fn start_with_settled_uploads() {
