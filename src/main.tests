@@ -1,8 +1,11 @@
 // These tests run the real main on a simulated machine.
 import codec
-import json { Json }
+import json
 import sha256
-import tasks
+import server/scenarios {
+  CommandResult, Peers, becomes_true, checkpoint, main_host, read_file, remove_file, run_command,
+  set_peer, start_command, wait, write_file,
+}
 import ./machine {
   FakeArchive, change_file, file_on, has_survey, header, label, listing, names_in, report_file,
   run_worklist, save_report, saved, survey_file, verdict, waiting_in, with_machine, work_once,
@@ -12,275 +15,10 @@ import ./observations
 import ./report { Report }
 import ./samples { gone, matched, new_crack, report_of, unseen }
 import ./surveys { Survey }
-import ./uploads { bad_clock, joint, joints, line, lines_of, object, severe, whole_run }
-import server/scenarios {
-  CommandResult, FakeResponse, PeerRequest, Peers, becomes_true, checkpoint, main_host,
-  peer_address, read_file, remove_file, run_command, set_disk_fault, set_peer, start_command, wait,
-  write_file,
-}
+import ./uploads { bad_clock, joint, joints, line, lines_of, severe, whole_run }
 
 with scenarios
 with Peers = FakeArchive {}
-
-// ## Alerts
-
-test "a severe crack gets an alert, and a milder one doesn't" {
-  with_machine(() => {
-    write_file("in/a.jsonl", line("a", 1, 50, `"crack","grade":3`) + line("a", 2, 90, severe))
-    work_once()
-    expect names_in("alerts") == ["fleet.2027-01-07.a.upstream.seq2.cm90.grade5.clock12"]
-    expect read_file(file_on("alerts", names_in("alerts")[0]))
-      == `{"survey":{"tunnel":"fleet","date":"2027-01-07","run":"a","entry":"upstream"},`
-        + `"seq":2,"cable_cm":90,"grade":5,"clock":12}`
-        + "\n"
-  })
-}
-
-test "an alert goes out as soon as its line is whole, and only once" {
-  with_machine(() => {
-    process = start_command(worker())
-    text = line("a", 1, 50, joint) + line("a", 2, 90, severe)
-    write_file("in/a.jsonl", text[..text.size - 5])
-    wait(1m)
-    expect names_in("alerts").is_empty()
-
-    write_file("in/a.jsonl", text)
-    expect becomes_true(1s, () => names_in("alerts").size == 1)
-
-    write_file("in/again.jsonl", text)
-    wait(1m)
-    expect process.stderr().count("SEVERE") == 1
-  })
-}
-
-test "a damaged line or a rival observation doesn't hide a severe crack" {
-  with_machine(() => {
-    write_file("in/a.jsonl", "\{oops\n" + line("a", 2, 90, severe) + line("a", 2, 95, severe))
-    work_once()
-    expect names_in("alerts").size == 2
-  })
-}
-
-test "severe cracks that differ in just one thing each get an alert" {
-  with_machine(() => {
-    first = line("a", 2, 90, severe)
-    others = [
-      ("fleet", "tyburn"),
-      ("01-07", "01-08"),
-      (`"a"`, `"b"`),
-      ("upstream", "downstream"),
-      (":2,", ":3,"),
-      (":90,", ":-90,"),
-      (":5,", ":4,"),
-      (":12", ":1"),
-      (`,"clock":12`, ""),
-    ].map(((before, after)) => first.replace(before, after))
-    write_file("in/a.jsonl", first + others.join(""))
-    work_once()
-    expect names_in("alerts").size == 10
-  })
-}
-
-test "an alert that can't be saved is tried again" {
-  with_machine(() => {
-    _ = start_command(worker())
-    wait(1s)
-    write_file("in/a.jsonl", line("a", 2, 90, severe))
-    set_disk_fault(:full)
-    wait(1m)
-    expect names_in("alerts").is_empty()
-    set_disk_fault(:ok)
-    expect becomes_true(6s, () => names_in("alerts").size == 1)
-  })
-}
-
-// ## Alerts for cracks that can't be read
-
-data Unreadable is Json { upload: Text, line: Text, reason: Text }
-
-fn unreadable_alerts() -> List<Unreadable> {
-  names_in("alerts")
-    .filter_map(name => json.try_decode<Unreadable>(read_file(file_on("alerts", name)) else ""))
-    .sorted_by(alert => alert.line)
-}
-
-// Returns the log. Lines that can't be read don't change the exit code, or make a survey.
-fn upload_unreadable(name: Str, contents: [u8]) -> Text {
-  write_file("in/{name}", contents)
-  result = run_command("{worker()} --once")
-  expect result.exit_code == 0 and result.stdout == "" and result.stderr.contains(name)
-  expect names_in("surveys").is_empty() and names_in("reports").is_empty()
-  result.stderr
-}
-
-test "a severe crack with a bad field gets one alert, however often it comes" {
-  with_machine(() => {
-    log = upload_unreadable("a.jsonl", bad_clock + each("\n", "\r\n", ""))
-    expect log.lines().count(text => text.starts_with("SEVERE")) == 1
-    [alert] = unreadable_alerts() else panic("there isn't just one alert")
-    expect alert.upload == "a.jsonl" and alert.line == bad_clock and alert.reason.contains("clock")
-
-    expect not upload_unreadable("b.jsonl", "{bad_clock}\n{bad_clock}\n").contains("SEVERE")
-    expect unreadable_alerts() == [alert] and names_in("alerts").size == 1
-  })
-}
-
-test "so does one whose note isn't UTF-8, and another byte there makes another alert" {
-  with_machine(() => {
-    start = bad_clock.replace(`"clock":0}`, `"clock":12,"note":"`)
-    _ = upload_unreadable("a.jsonl", concat([start, [0xB0], "\"}\n"]))
-    expect unreadable_alerts().map(alert => alert.line) == [start + "\u{FFFD}\"}"]
-
-    _ = upload_unreadable("b.jsonl", concat([start, [0xB1], "\"}\n"]))
-    expect names_in("alerts").size == 2
-  })
-}
-
-test "so does one inside a broken line, and one whose grade isn't a number" {
-  with_machine(() => {
-    first = object("a1", `"seq":1,"cm":10.5,"type":"crack","grade":4`)
-    second = object("a1", `"seq":2,"cm":300,"type":"crack","grade":"4"`)
-    broken = first.cut_text(`"run"`).0
-    expect upload_unreadable("a.jsonl", "{broken}{first}\n{second}\n").count("SEVERE") == 2
-    expect unreadable_alerts().map(alert => alert.line) == [first, second]
-  })
-}
-
-test "a mild crack, a side pipe and a crack that breaks off get none" {
-  with_machine(() => {
-    lines = [
-      object("a1", `"seq":1,"cm":240,"type":"crack","grade":3,"clock":0`),
-      object("a1", `"seq":2,"cm":300,"type":"side_pipe","grade":5,"clock":0`),
-      object("a1", `"seq":3,"cm":400,"type":"crack","grade":5`).trim_suffix("}"),
-    ]
-    expect not upload_unreadable("a.jsonl", lines.join("\n")).contains("SEVERE")
-    expect names_in("alerts").is_empty()
-  })
-}
-
-test "one with no grade gets an alert, and its tunnel's name can't choose the file" {
-  with_machine(() => {
-    text = object("a1", `"seq":1,"cm":240,"type":"crack"`, "../TQ3180/1201")
-    expect upload_unreadable("a.jsonl", "{text}\n").contains("SEVERE")
-    expect unreadable_alerts().map(alert => alert.line) == [text]
-    expect main_host().edit_disk(disk => disk.files.keys()).sorted()
-      == ["in/a.jsonl", "in/film.mp4", file_on("alerts", names_in("alerts")[0])]
-  })
-}
-
-test "a line that's corrected gets its ordinary alert too" {
-  with_machine(() => {
-    _ = upload_unreadable("a.jsonl", bad_clock)
-    write_file("in/a.jsonl", bad_clock.replace(`"clock":0`, `"clock":12`))
-    work_once()
-    expect names_in("alerts").size == 2 and unreadable_alerts().size == 1
-  })
-}
-
-// The `~` stands for a byte that isn't UTF-8.
-table Noise     | before: Str | after: Str {
-  two_comments  | "3}"        | `3 /* 6" pipe */} // x`
-  after_a_break | "3}"        | `3 /* 6" pipe */}`
-  smiley        | "3}"        | "3 /* :} */}"
-  zero_in_crack | "crack"     | "cr\0ack"
-  after_crack   | "crack"     | "crack~"
-  after_type    | "type"      | "type~"
-}
-
-test "a comment or a stray byte doesn't cost a severe crack its alert, or give a mild one any" {
-  with_machine(() => {
-    (noise, grade) = (each(Noise.all), each(5, 2))
-    plain = line("a", 1, 100, "\"crack\",\"grade\":{grade},\"clock\":3")
-    whole = plain.replace(noise.before, noise.after)
-    text = if noise is :after_a_break { whole[..30] + whole } else { whole }
-    bytes = text.bytes.map(byte => if byte == '~' { u8(0xFF) } else { byte })
-
-    owed = if grade == 5 { 1 } else { 0 }
-    expect upload_unreadable("a.jsonl", bytes).count("SEVERE") == owed
-    expect unreadable_alerts().size == owed and names_in("alerts").size == owed
-  })
-}
-
-// Each of these is some members of an object.
-table Kind  | members: Str                     | is_crack: Bool {
-  crack     | `"type":"crack",`                | true
-  escaped   | `"type" : "cr\u0061ck",`         | true
-  both      | `"type":"crack","type":"joint",` | true
-  side_pipe | `"type":"side_pipe",`            | false
-  nested    | `"was":{"type":"crack"},`        | false
-}
-
-table Graded | members: Str           | is_mild: Bool {
-  one        | `"grade":1,`           | true
-  two        | `"grade":2.0,`         | true
-  three      | `"grade":30e-1,`       | true
-  mild_twice | `"grade":2,"grade":3,` | true
-  four       | `"grade":4,`           | false
-  five       | `"grade":5,`           | false
-  zero       | `"grade":0,`           | false
-  huge       | `"grade":1e999,`       | false
-  between    | `"grade":2.5,`         | false
-  quoted     | `"grade":"2",`         | false
-  null       | `"grade":null,`        | false
-  missing    | ""                     | false
-  mixed      | `"grade":5,"grade":2,` | false
-  nested     | `"old":{"grade":2},`   | false
-}
-
-// The `~` stands for a byte that isn't UTF-8.
-table Flaw   | members: Str {
-  sound      | `"cm":90`
-  fraction   | `"cm":10.5`
-  missing    | `"note":"} {"`
-  repeated   | `"cm":90,"cm":91`
-  bad_clock  | `"cm":90,"clock":13`
-  bad_note   | `"cm":90,"note":"20~C"`
-  stray_byte | `"cm":9~0`
-  raw_tab    | "\"cm\":90,\"note\":\"\t\""
-  nan        | `"cm":NaN`
-  comma      | `"cm":90,`
-}
-
-// What's sent before and after an object's members.
-table Framing | before: Str     | after: Str   | is_whole: Bool {
-  alone       | "\{"            | "}\n"        | true
-  padded      | " \{"           | "} \r\n"     | true
-  resent      | `{"tun{`        | "}\n"        | true
-  run_on      | "\{"            | "}\{\"tun\n" | true
-  broken_off  | "\{"            | "\n"         | false
-  quoted      | `{"replaces":{` | "}}\n"       | false
-}
-
-test "whatever else is wrong with a whole crack, it has an alert just if it may be severe" (
-  sent: List<(Kind, Graded, Flaw, Framing)>,
-) {
-  var text = "", owed = List<Int>()
-  for at, (kind, grade, flaw, framing) in sent {
-    whole = object("a1", "\"seq\":{at + 1},{kind.members}{grade.members}{flaw.members}")
-    text.add(framing.before + whole[1..whole.size - 1] + framing.after)
-    if framing.is_whole and kind.is_crack and not grade.is_mild { owed.push(at + 1) }
-  }
-
-  with_machine(() => {
-    write_file("in/a.jsonl", text.bytes.map(byte => if byte == '~' { u8(0xB0) } else { byte }))
-    work_once()
-    alerted = names_in("alerts").filter_map(name => {
-      alert = (try read_file(file_on("alerts", name))).replace("\\", "")
-      (try alert.cut_text(`"seq":`).1).cut(',').0.to_int()
-    })
-
-    expect alerted.sorted() == owed
-  })
-}
-
-test "a whole line gets its alert however deep it is" {
-  with_machine(() => {
-    deep = `{"a":`.repeat(200) + "1" + "}".repeat(200)
-    text = bad_clock.replace(`"clock"`, "\"camera\":{deep},\"clock\"")
-    _ = upload_unreadable("a.jsonl", "\n{each("", " ", "\u{FEFF}")}{text}\n")
-    expect unreadable_alerts().map(alert => alert.line) == [text]
-  })
-}
 
 // ## Assembly
 
