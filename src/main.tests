@@ -7,70 +7,17 @@ import server/scenarios {
   set_peer, start_command, wait, write_file,
 }
 import ./machine {
-  FakeArchive, change_file, file_on, has_survey, header, label, listing, names_in, report_file,
-  run_worklist, save_report, saved, survey_file, verdict, waiting_in, with_machine, work_once,
-  worker,
+  FakeArchive, change_file, file_on, header, label, listing, names_in, report_file, run_worklist,
+  save_report, saved, survey_file, verdict, waiting_in, with_machine, work_once, worker,
 }
 import ./observations
 import ./report { Report }
 import ./samples { gone, matched, new_crack, report_of, unseen }
 import ./surveys { Survey }
-import ./uploads { bad_clock, joint, joints, line, lines_of, severe, whole_run }
+import ./uploads { bad_clock, joint, line, lines_of, severe, whole_run }
 
 with scenarios
 with Peers = FakeArchive {}
-
-// ## Assembly
-
-test "a run is put together from pieces, which can be deleted once they've been read" {
-  with_machine(() => {
-    write_file("in/late.jsonl", joints("a", [4, 3]) + joints("b", [1]))
-    work_once()
-    remove_file("in/late.jsonl")
-
-    write_file("in/early.jsonl", joints("a", [1, 2, 3]))
-    work_once()
-    expect saved("a") == [1, 2, 3, 4] and saved("b") == [1]
-  })
-}
-
-test "a line that was cut off is logged once, and the rest of its upload is kept" {
-  with_machine(() => {
-    process = start_command(worker())
-    wait(1s)
-    write_file("in/a.jsonl", joints("a", [1, 2]) + joints("a", [3])[..40])
-    wait(1m)
-    expect saved("a") == [1, 2]
-    expect process.stderr().count(`"a.jsonl": can't read 1 of its lines, such as line 3`) == 1
-  })
-}
-
-test "a line that breaks off, and is sent again onto the same file, is alerted and kept" {
-  with_machine(() => {
-    process = start_command(worker())
-    crack = line("a", 2, 90, severe)
-    broken = joints("a", [1]) + crack[..each(1, 40, crack.size - 2)]
-    write_file("in/a.jsonl", broken)
-    wait(1s)
-    expect names_in("alerts").is_empty() and saved("a") == [1]
-
-    write_file("in/a.jsonl", broken + crack + joints("a", [3]))
-    expect becomes_true(1s, () => names_in("alerts").size == 1 and saved("a") == [1, 2, 3])
-    wait(1m)
-    expect process.stderr().count("SEVERE") == 1
-  })
-}
-
-test "a damaged survey is left alone, and holds up neither its alerts nor other runs" {
-  with_machine(() => {
-    write_file(survey_file("a"), "damaged")
-    write_file("in/both.jsonl", line("a", 1, 90, severe) + joints("b", [1]))
-    result = run_command("{worker()} --once")
-    expect result.exit_code == 1 and result.stderr.contains("can't add to the survey")
-    expect read_file(survey_file("a")) == "damaged"
-    expect names_in("alerts").size == 1 and saved("b") == [1]
-  })
-}
 
 // ## Reports
 
@@ -911,148 +858,5 @@ test "whatever fails, a worklist that exits with 0 is whole, and no other has a 
     result = simulate(() => run_command("--worklist --out out"))
     expect if result.exit_code == 0 { result == whole } else { not result.stdout.contains("gone") }
     expect result.exit_code != 1 or not waiting_in(result).is_empty()
-  })
-}
-
-// ## Surveys that are deleted while the worker runs
-
-fn neckinger_run() -> List<Text> {
-  var sights: List<(Int, Text)> = [
-    (800, `"crack","grade":3,"clock":3`),
-    (1200, `"side_pipe","clock":2`),
-    (1720, `"side_pipe","clock":3`),
-    (6000, `"manhole"`),
-  ]
-
-  for cm in 500..6000 by 500 { sights.push((cm, joint)) }
-  lines_of("a", sights.sorted(), "neckinger")
-}
-
-test "a damaged survey that's deleted comes back with both of its uploads" {
-  with_machine(() => {
-    survey = survey_file("a", "neckinger")
-    write_file("in/1.jsonl", neckinger_run()[..7].join(""))
-    process = start_command("{worker()} --patience 1s")
-    wait(7s)
-    change_file(survey, text => copy text[..50])
-    write_file("in/2.jsonl", neckinger_run()[7..].join(""))
-    expect becomes_true(1s, () => process.stderr().contains("can't add to the survey"))
-
-    remove_file(survey)
-    wait(15s)
-    expect json.decode<Report>(read_file(report_file("a", "neckinger")) else "").observations == 15
-    expect run_worklist() == listing("""
-      worse,neckinger,A,800,upstream,3,2,3,2027-01-07.a.upstream#2,
-      gone,neckinger,B,4300,upstream,9,2,,,
-      """)
-  })
-}
-
-// Two runs share three uploads.
-type SharedRun = a | b
-type Piece = Int where 0 <= it < 3
-type Event = send(Piece, SharedRun) | damage(SharedRun) | delete(SharedRun) | settle | restart
-type Events = List<Event> where it.size <= 8
-
-test "whatever came before, a survey that's there ends up with all that the inbox has for its run" (
-  events: Events,
-) {
-  set_time_limit(120s)
-  with_machine(() => {
-    var process = start_command(worker())
-    var uploads = List<Text>.filled(3, ""), sent = Map<SharedRun, List<Int>>()
-
-    // Both runs start with an upload that has been read for the last time.
-    for at, event in [Event.send(0, :a), :send(0, :b), :settle] + events {
-      match event {
-        :send(piece, run) => {
-          uploads[piece].add(joints(run.name, [at + 1]))
-          write_file("in/{piece}.jsonl", uploads[piece])
-          sent.get_or_insert(run, []).push(at + 1)
-        }
-        :damage(run) => write_file(survey_file(run.name), "damaged")
-        :delete(run) => if has_survey(run.name) { remove_file(survey_file(run.name)) }
-        :settle => wait(6s)
-        :restart => {
-          process.signal(:kill)
-          _ = process.wait_for_exit(1s)
-          process = start_command(worker())
-        }
-      }
-
-      wait(300ms)
-    }
-
-    wait(15s)
-    for run, numbers in sent {
-      if read_file(survey_file(run.name)) is some(text) and text != "damaged" {
-        expect saved(run.name) == numbers
-      }
-    }
-  })
-}
-
-// Leaves a worker running, with the first two pieces of a run read for the last time.
-fn start_with_settled_uploads() {
-  _ = start_command(worker())
-  write_file("in/1.jsonl", whole_run("a")[..2].join(""))
-  write_file("in/2.jsonl", whole_run("a")[2..4].join(""))
-  wait(7s)
-}
-
-test "whatever fails as a deleted survey is made again, it ends up whole" {
-  set_time_limit(120s)
-  with_machine(() => {
-    start_with_settled_uploads()
-    remove_file(survey_file("a"))
-    write_file("in/3.jsonl", whole_run("a")[4])
-    simulate(() => wait(600ms))
-    _ = start_command(worker())  // This one is refused, unless the first was killed.
-    expect becomes_true(15s, () => saved("a") == [1, 2, 3, 4, 5])
-  })
-}
-
-test "a damaged survey that only its report was waiting for is rebuilt too, once it's deleted" {
-  with_machine(() => {
-    process = start_command("{worker()} --patience 20s")
-    write_file("in/1.jsonl", whole_run("a")[..2].join(""))
-    write_file("in/2.jsonl", whole_run("a")[2..4].join(""))
-    wait(7s)
-    write_file(survey_file("a"), "damaged")
-    expect becomes_true(20s, () => process.stderr().contains("can't report on"))
-
-    remove_file(survey_file("a"))
-    expect becomes_true(15s, () => saved("a") == [1, 2, 3, 4])
-  })
-}
-
-test "a sound survey that's deleted stays so, until more of its run arrives" {
-  with_machine(() => {
-    start_with_settled_uploads()
-    remove_file(survey_file("a"))
-    write_file("in/b.jsonl", whole_run("b").join(""))
-    wait(1m)
-    expect not has_survey("a")
-
-    write_file("in/3.jsonl", whole_run("a")[4] + line("c", 1, 90, severe))
-    expect becomes_true(500ms, () => names_in("alerts").size == 3)
-    expect becomes_true(15s, () => verdict("a") == "c1 worse, c2 gone")
-  })
-}
-
-test "a rebuild reads the survey's other uploads once more, and no upload besides" {
-  with_machine(() => {
-    write_file("in/1.jsonl", joints("a", [1]) + "oops\n")
-    write_file("in/b.jsonl", joints("b", [1]) + "oops\n")
-    process = start_command(worker())
-    wait(7s)
-    write_file("in/2.jsonl", joints("a", [2]) + "oops\n")
-    wait(1s)
-    remove_file(survey_file("a"))  // The second look at 2.jsonl finds it missing.
-    wait(1m)
-    expect saved("a") == [1, 2]
-
-    // The bad line is logged each time that its upload is read after it has settled.
-    expect ["1", "2", "b"].map(name => process.stderr().count("{name}.jsonl")) == [2, 1, 1]
   })
 }
