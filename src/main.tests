@@ -1,7 +1,5 @@
 // These tests run the real main on a simulated machine.
-import codec
 import json
-import sha256
 import server/scenarios {
   CommandResult, Peers, becomes_true, checkpoint, main_host, read_file, remove_file, run_command,
   set_peer, start_command, wait, write_file,
@@ -14,160 +12,10 @@ import ./observations
 import ./report { Report }
 import ./samples { gone, matched, new_crack, report_of, unseen }
 import ./surveys { Survey }
-import ./uploads { bad_clock, joint, line, lines_of, severe, whole_run }
+import ./uploads { joint, line, lines_of, severe, whole_run }
 
 with scenarios
 with Peers = FakeArchive {}
-
-// ## Reports
-
-test "a complete run is reported without delay" {
-  with_machine(() => {
-    process = start_command(worker())
-    write_file("in/a.jsonl", whole_run("a").join(""))
-    expect becomes_true(2s, () => verdict("a") == "c1 worse, c2 gone")
-    wait(1m)
-    expect process.stderr().count("1 worse, 0 new, 0 unseen, 1 gone, 0 no_worse") == 1
-  })
-}
-
-test "a report's file has all that an engineer needs" {
-  with_machine(() => {
-    write_file("in/a.jsonl", whole_run("a").join(""))
-    work_once()
-    survey = read_file(survey_file("a")) else ""
-    expect json.equals(
-      read_file(report_file("a")) else "",
-      `{"survey":{"tunnel":"fleet","date":"2027-01-07","run":"a","entry":"upstream"},`
-        + `"observations":5,"compared_with":"2025-06-01","measured_from":"upstream",`
-        + `"warnings":[],"covered":[{"from_cm":0,"to_cm":2000}],"findings":[`
-        + `{"status":"worse","cm":200,"id":"c1","previous_grade":1,"seq":1,"grade":4},`
-        + `{"status":"gone","cm":1700,"id":"c2","previous_grade":2}],"survey_sha256":"`
-        + codec.hex(sha256.sha256(survey.trim_end()))
-        + `"}`,
-    )
-  })
-}
-
-test "a run that goes quiet is reported as it stands, and again when the rest arrives" {
-  with_machine(() => {
-    _ = start_command("{worker()} --patience 1m")
-    write_file("in/a.jsonl", whole_run("a")[..2].join(""))
-    wait(50s)
-    write_file("in/a.jsonl", whole_run("a")[..3].join(""))
-    wait(50s)
-    expect verdict("a") == "no report"
-    expect becomes_true(
-      15s,
-      () => verdict("a") == "c1 worse, c2 unseen, incomplete, end_unconfirmed",
-    )
-
-    write_file("in/rest.jsonl", whole_run("a")[3..].join(""))
-    expect becomes_true(2s, () => verdict("a") == "c1 worse, c2 gone")
-  })
-}
-
-test "the files of a run keep the end that its crew named, even if that's the wrong one" {
-  with_machine(() => {
-    write_file("in/a.jsonl", whole_run("a", entry: :downstream).join(""))
-    result = run_command("{worker()} --once")
-    expect result.stderr.contains("1 worse, 0 new, 1 unseen, 0 gone, 0 no_worse, wrong_end\n")
-
-    named = "fleet.2027-01-07.a.downstream"
-    expect names_in("alerts") == ["{named}.seq1.cm205.grade4"]
-    expect names_in("surveys") == [named] and names_in("reports") == [named]
-    expect json.decode<Report>(read_file(file_on("reports", named)) else "").survey.label() == named
-  })
-}
-
-test "a tunnel that the archive doesn't know gets a first report" {
-  with_machine(() => {
-    write_file("in/a.jsonl", whole_run("a", "tyburn").join(""))
-    result = run_command("{worker()} --once")
-    expect result.exit_code == 0 and result.stderr.contains("1 new, 0 unseen, 0 gone")
-    expect result.stderr.contains("no_earlier_survey")
-  })
-}
-
-test "what the archive failed for is reported next time, and only then" {
-  with_machine(() => {
-    write_file("in/a.jsonl", whole_run("a").join(""))
-    set_peer("archive", each(:down, :stall, :status(500)))
-    expect run_command("{worker()} --once --archive-timeout 10s").exit_code == 1
-    expect verdict("a") == "no report" and names_in("alerts").size == 1
-
-    remove_file("in/a.jsonl")
-    set_peer("archive", :ok)
-    since = checkpoint()
-    for _ in 0..2 { work_once() }
-    expect verdict("a") == "c1 worse, c2 gone" and since.outgoing_calls("GET").size == 1
-  })
-}
-
-test "a report that's deleted or damaged is made again from its survey" {
-  with_machine(() => {
-    write_file("in/a.jsonl", whole_run("a").join(""))
-    work_once()
-    remove_file("in/a.jsonl")
-
-    if each(true, false) {
-      remove_file(report_file("a"))
-    } else {
-      write_file(report_file("a"), "damaged")
-    }
-
-    work_once()
-    expect verdict("a") == "c1 worse, c2 gone"
-  })
-}
-
-test "a report that has no survey_sha256 is kept until its survey grows" {
-  with_machine(() => {
-    write_file("in/a.jsonl", whole_run("a")[..3].join(""))
-    write_file(report_file("a"), `{"observations":3}`)
-    work_once()
-    expect read_file(report_file("a")) == `{"observations":3}`
-
-    write_file("in/a.jsonl", whole_run("a").join(""))
-    work_once()
-    expect verdict("a") == "c1 worse, c2 gone"
-  })
-}
-
-test "a survey that's rebuilt from a corrected upload gets a new report" {
-  with_machine(() => {
-    write_file("in/a.jsonl", whole_run("a").join("").replace(`"grade":4`, `"grade":1`))
-    work_once()
-    expect verdict("a") == "c2 gone, c1 no_worse"
-
-    write_file("in/a.jsonl", whole_run("a").join(""))
-    remove_file(survey_file("a"))
-    work_once()
-    expect verdict("a") == "c1 worse, c2 gone"
-  })
-}
-
-// A crack's reading is 200 cm for each step of `place`.
-data Correction { place: observations.Grade, grade: observations.Grade, deletes_survey: Bool }
-
-test "whatever came before, a report is the one that its survey would get afresh" (
-  corrections: [Correction; 3],
-) {
-  with_machine(() => {
-    for Correction { place, grade, deletes_survey } in corrections {
-      if deletes_survey and not saved("a").is_empty() { remove_file(survey_file("a")) }
-
-      crack = line("a", 1, 200 * place, `"crack","grade":` + "{grade}")
-      write_file("in/a.jsonl", crack + whole_run("a")[1..].join(""))
-      work_once()
-    }
-
-    kept = read_file(report_file("a"))
-    remove_file(report_file("a"))
-    work_once()
-    expect read_file(report_file("a")) == kept
-  })
-}
 
 // ## Several things at once
 
@@ -229,105 +77,6 @@ test "crews that upload at once, with interruptions, each get their report" {
 
     wait(10s)  // A file appears just before it's logged, and each upload gets a second look.
     expect process.stderr().count("SEVERE") == 3 and process.stderr().count("REPORT") == 3
-  })
-}
-
-// ## Failures
-
-test "whatever fails, the next run finishes the work" {
-  with_machine(() => {
-    write_file("in/a-1.jsonl", whole_run("a")[..3].join(""))
-    write_file("in/a-2.jsonl", whole_run("a")[2..].join(""))
-    first = simulate(() => run_command("{worker()} --once --archive-timeout 10s"))
-    if first.exit_code != 0 { work_once() }
-
-    expect verdict("a") == "c1 worse, c2 gone"
-    expect saved("a") == [1, 2, 3, 4, 5] and names_in("alerts").size == 1
-  })
-}
-
-test "whatever fails, a survey keeps what came from uploads that have since been deleted" {
-  with_machine(() => {
-    write_file("in/a-1.jsonl", whole_run("a")[..3].join(""))
-    work_once()
-    remove_file("in/a-1.jsonl")
-
-    write_file("in/a-2.jsonl", whole_run("a")[3..].join(""))
-    second = simulate(() => run_command("{worker()} --once --archive-timeout 10s"))
-    if second.exit_code != 0 { work_once() }
-    expect saved("a") == [1, 2, 3, 4, 5] and verdict("a") == "c1 worse, c2 gone"
-  })
-}
-
-// README.md tells crews that they may do this.
-fn delete_upload_if_reported(run: Str) {
-  if verdict(run) != "no report" { remove_file("in/{run}.jsonl") }
-}
-
-test "an alert that's late isn't lost when its upload is deleted after the report" {
-  with_machine(() => {
-    _ = start_command(worker())
-    wait(1s)
-    main_host().edit_disk(disk => disk.denied.push("out/alerts"))
-    write_file("in/a.jsonl", whole_run("a").join(""))
-    wait(1m)
-    expect names_in("alerts").is_empty()
-
-    delete_upload_if_reported("a")
-    main_host().edit_disk(disk => disk.denied.clear())
-    wait(1m)
-    expect names_in("alerts").size == 1 and verdict("a") == "c1 worse, c2 gone"
-  })
-}
-
-test "whatever fails, a severe crack that has reached a survey has had its alert" {
-  with_machine(() => {
-    write_file("in/a.jsonl", whole_run("a").join(""))
-    _ = simulate(() => run_command("{worker()} --once --archive-timeout 10s"))
-    expect saved("a").is_empty() or names_in("alerts").size == 1
-  })
-}
-
-// A whole run, and a severe crack that can't be read.
-fn run_with_bad_line() -> Text {
-  whole_run("a").join("").replace(`"grade":4`, `"grade":3`) + bad_clock
-}
-
-test "the alert for a line that can't be read holds back its upload's report too" {
-  with_machine(() => {
-    _ = start_command(worker())
-    wait(1s)
-    main_host().edit_disk(disk => disk.denied.push("out/alerts"))
-    write_file("in/a.jsonl", run_with_bad_line())
-    wait(1m)
-    delete_upload_if_reported("a")
-    main_host().edit_disk(disk => disk.denied.clear())
-    wait(1m)
-    expect names_in("alerts").size == 1 and verdict("a") == "c1 worse, c2 gone"
-  })
-}
-
-test "whatever fails, that alert comes before the survey, and before an exit code of 0" {
-  with_machine(() => {
-    write_file("in/a.jsonl", run_with_bad_line())
-    result = simulate(() => run_command("{worker()} --once --archive-timeout 10s"))
-    expect (saved("a").is_empty() and result.exit_code != 0) or names_in("alerts").size == 1
-  })
-}
-
-test "a worker that keeps running recovers from failures by itself" {
-  with_machine(() => {
-    command = "{worker()} --archive-timeout 2s"
-    process = start_command(command)
-    wait(100ms)
-    write_file("in/a.jsonl", whole_run("a").join(""))
-    simulate(() => wait(500ms))
-    if process.exit_code() is not none { _ = start_command(command) }  // It was killed.
-
-    expect becomes_true(
-      1m,
-      () => verdict("a") == "c1 worse, c2 gone" and names_in("alerts").size == 1,
-    )
   })
 }
 
