@@ -1,7 +1,8 @@
 // Compares the worklist's rows with a slow model that follows the rules word for word.
 import random
 import ./observations { Grade, Hour }
-import ./report { Finding, Status, Warning }
+import ./report { Finding, Report, Status, Warning }
+import ./rows
 import ./samples { gone, matched, new_crack, report_of, unseen }
 
 // ## Reports
