@@ -1,10 +1,14 @@
 // Short ways to write what crews upload. Every run is on the same day.
 import ./observations { Entry }
 
+// The members that name a run.
+pub fn naming(run: Str, tunnel: Str = "fleet", entry: Entry = :upstream) -> Text {
+  "\"tunnel\":\"{tunnel}\",\"date\":\"2027-01-07\",\"run\":\"{run}\",\"entry\":\"{entry.name}\""
+}
+
 // A JSON object that names its run, and then has these members.
 pub fn object(run: Str, members: Str, tunnel: Str = "fleet", entry: Entry = :upstream) -> Text {
-  "\{\"tunnel\":\"{tunnel}\",\"date\":\"2027-01-07\",\"run\":\"{run}\",\"entry\":\"{entry.name}\","
-    + "{members}}"
+  "\{{naming(run, tunnel, entry)},{members}}"
 }
 
 // `sight` is the observation's type, and any members that go with it.
@@ -31,6 +35,11 @@ pub fn lines_of(
 
 pub const joint = `"joint"`
 pub const severe = `"crack","grade":5,"clock":12`
+
+// A severe crack with `extra` just inside its first brace. It has no line ending.
+pub fn crack_text(seq: Int, extra: Str = "") -> Text {
+  "\{" + extra + line("a", seq, 90, `"crack","grade":5`).trim_end()[1..]
+}
 
 // A severe crack that can't be read. It has no line ending.
 pub const bad_clock = object("a1", `"seq":1,"cm":240,"type":"crack","grade":5,"clock":0`)
