@@ -2,12 +2,12 @@
 //
 // Either the cable or the alignment could be wrong, so a stretch counts only if both vouch for it.
 // It lies between two matched landmarks, and the readings reach past it even at their worst. A
-// camera can also fail without saying so, which shows only in the landmarks that it misses.
+// camera can also fail without saying so, and camera.stet decides where it may have.
 import ./alignment
 import ./anchors { Anchor, entry }
 import ./baseline { Landmark }
 import ./cable
-import ./camera { max_missed_in_a_row }
+import ./camera
 import ./observations { Observation }
 import ./spans { Span }
 
@@ -43,8 +43,7 @@ pub fn seemingly_covered(
   }
 
   in_view = stretches(seen, tied, length).map(each => Span { from_cm: each.from, to_cm: each.to })
-  noticed = spans.common(in_view, where_landmarks_were_noticed(tied))
-  spans.common(noticed, spans.outside(camera.blind_spots(seen, tied, landmarks, length), length))
+  spans.common(in_view, camera.seemingly_working(seen, tied, landmarks, length))
 }
 
 // How many of the known landmarks the crawler went by with a clear view, going by its cable alone.
@@ -54,25 +53,6 @@ pub fn count_passed(landmarks: [Landmark], seen: [Observation], length: Int) -> 
     first = landmarks.partition_point(landmark => landmark.cm <= from_cm)
     landmarks[first..].partition_point(landmark => landmark.cm < to_cm)
   })
-}
-
-fn where_landmarks_were_noticed(tied: [Anchor]) -> List<Span> {
-  claim every cm: Int {
-    if spans.include(result, cm) { is_among_noticed_landmarks(cm, tied) }
-  }
-
-  var found = List<Span>()
-  for i in 1..tied.size {
-    (before, after) = (tied[i - 1], tied[i])
-    if after.landmark - before.landmark - 1 > max_missed_in_a_row { continue }
-    if edit found.last() is some(last) and last.to_cm == before.cm {
-      last.to_cm = after.cm
-    } else {
-      found.push(Span { from_cm: before.cm, to_cm: after.cm })
-    }
-  }
-
-  found
 }
 
 fn stretches(seen: [Observation], tied: [Anchor], length: Int) -> List<Stretch> {
@@ -125,15 +105,8 @@ fn by_cable(view: View, seen: [Observation], length: Int) -> Span {
 }
 
 pub spec fn was_covered(cm: Int, seen: [Observation], tied: [Anchor], length: Int) -> Bool {
-  is_among_noticed_landmarks(cm, tied) and any stretch: Stretch {
+  camera.is_among_noticed_landmarks(cm, tied) and any stretch: Stretch {
     stretch.from <= cm <= stretch.to and was_in_view(stretch, seen, tied, length)
-  }
-}
-
-// It's between two matched landmarks that have no more than one other between them.
-spec fn is_among_noticed_landmarks(cm: Int, tied: [Anchor]) -> Bool {
-  any i in 1..tied.size {
-    tied[i - 1].cm <= cm <= tied[i].cm and tied[i].landmark <= tied[i - 1].landmark + 2
   }
 }
 
