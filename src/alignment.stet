@@ -149,7 +149,7 @@ table worth(kind: LandmarkKind) -> Int {
 
 // How unlikely a step is that's out by `error`, and that passes `missed` landmarks in clear view.
 fn cost(error: Int, run_out: Int, missed: Int) -> Int {
-  usual = cable.usual_error(run_out)
+  usual = cable.usual_step_error(run_out)
   cable_cost = if error <= usual { 20 * error / usual } else { 60 + (error - usual) / 5 }
 
   // Many misses in a row have one cause, such as a new lining that hides the joints.

@@ -80,7 +80,7 @@ pub fn place(anchors: [Anchor], observation: Size, reading: Int) -> Place {
   forward = before.cm + (reading - before.reading)
   after = anchors.get(next) else {
     // Nothing shows how much the cable has stretched since the last anchor.
-    spread = cable.usual_error(reading - before.reading)
+    spread = cable.usual_step_error(reading - before.reading)
     return Place { cm: forward, low: forward - spread, high: forward + spread }
   }
 
@@ -89,7 +89,7 @@ pub fn place(anchors: [Anchor], observation: Size, reading: Int) -> Place {
 
   // If the two differ by no more than the cable can stretch, that's spread evenly along the way.
   run_out = after.reading - before.reading
-  if before.reading < reading < after.reading and high - low <= cable.usual_error(run_out) {
+  if before.reading < reading < after.reading and high - low <= cable.usual_step_error(run_out) {
     cm = forward + (backward - forward) * (reading - before.reading) / run_out
     return Place { cm, low, high }
   }
