@@ -60,7 +60,7 @@ pub fn first(survey: Survey) -> Report {
     observations: survey.observations.size,
     compared_with: none,
     measured_from: survey.id.entry,
-    warnings: warnings_about(survey) + [:no_earlier_survey],
+    warnings: warnings_about(survey, :no_earlier_survey),
     covered: [],
     findings: by_priority(sightings.map(sighting => new_finding(sighting))),
   }
@@ -125,36 +125,24 @@ pub fn compare(survey: Survey, earlier: Baseline) -> Report {
   seen = survey.observations
   named = Route.from(survey.id.entry, seen, earlier)
   other = Route.from(survey.id.entry.opposite(), seen, earlier)
-  fit = named.fit(other, seen, earlier)
+  trust = trust_in(survey, named, other, earlier)
 
-  var warnings = warnings_about(survey)
-  is_disputed = warnings.has(:disputed)
-  is_wrong_end = not is_disputed and fit is not :sure and other.fit(named, seen, earlier) is :sure
-  if is_wrong_end {
-    warnings.push(:wrong_end)
-  } else if fit is :poor {
-    warnings.push(:poorly_aligned)
+  // If the crawler could have come from either end, a crack has to be gone on both routes.
+  possible: List<Route> = if trust is :end_unconfirmed { [named, other] } else { [named] }
+  covered: List<Span> = match trust {
+    :full => named.covered(seen, earlier)
+    :end_unconfirmed => spans.common(named.covered(seen, earlier), other.covered(seen, earlier))
+    :wrong_end | :poorly_aligned | :disputed => []
   }
 
-  is_trusted = not is_disputed and not is_wrong_end and fit is not :poor
-  var covered: List<Span> = if is_trusted { named.covered(seen, earlier) } else { [] }
-
-  // If the crawler could have come from either end, a crack has to be gone on both readings.
-  is_unconfirmed = is_trusted and fit is :either_end
-  if is_unconfirmed {
-    warnings.push(:end_unconfirmed)
-    covered = spans.common(covered, other.covered(seen, earlier))
-  }
-
-  possible: List<Route> = if is_unconfirmed { [named, other] } else { [named] }
-  followed = if is_wrong_end { other } else { named }
+  followed = if trust is :wrong_end { other } else { named }
   findings = with_gone(findings_on(followed, earlier), covered, possible, earlier)
 
   // Only a long search finds the proof without this step.
   prove every finding in findings {
     if finding.status is :gone {
       routes.saw_nothing_like(finding.cm, finding.clock, survey.id.entry, seen, earlier)
-        and if is_unconfirmed {
+        and if trust is :end_unconfirmed {
           routes.saw_nothing_like(finding.cm, finding.clock, other.entry, seen, earlier)
         }
     }
@@ -165,10 +153,33 @@ pub fn compare(survey: Survey, earlier: Baseline) -> Report {
     observations: seen.size,
     compared_with: earlier.date,
     measured_from: :upstream,
-    warnings,
+    warnings: warnings_about(survey, trust.warning),
     covered,
     findings: by_priority(findings),
   }
+}
+
+// How far a run can be trusted to show that a crack has gone.
+table Trust       | warning: Warning? {
+  full            | none
+  end_unconfirmed | :end_unconfirmed  // Only as far as it would from the other end too.
+  wrong_end       | :wrong_end        // Not at all, and its cracks are matched from the other end.
+  poorly_aligned  | :poorly_aligned   // Not at all.
+  disputed        | none              // Not at all. The survey has a warning of its own.
+}
+
+// `named` is the route from the end that the crew named, and `other` is the one from the other.
+fn trust_in(survey: Survey, named: Route, other: Route, earlier: Baseline) -> Trust {
+  fit = named.fit(other, survey.observations, earlier)
+
+  // A disputed run may be two runs in one, so its landmarks can't overrule the crew.
+  if survey.is_disputed() {
+    return if fit is :poor { :poorly_aligned } else { :disputed }
+  }
+
+  if fit is :sure { return :full }
+  if other.fit(named, survey.observations, earlier) is :sure { return :wrong_end }
+  if fit is :poor { :poorly_aligned } else { :end_unconfirmed }
 }
 
 // Changes an unseen crack to gone if it was covered, and nothing like it was seen on any route.
@@ -229,10 +240,12 @@ fn findings_on(route: Route, earlier: Baseline) -> List<Finding> {
   findings
 }
 
-fn warnings_about(survey: Survey) -> List<Warning> {
+// The survey's own warnings, and then any about comparing it.
+fn warnings_about(survey: Survey, comparison: Warning?) -> List<Warning> {
   var warnings = List<Warning>()
   if not survey.is_complete() { warnings.push(:incomplete) }
   if survey.is_disputed() { warnings.push(:disputed) }
+  if comparison is some(warning) { warnings.push(warning) }
   warnings
 }
 
