@@ -1,9 +1,6 @@
 // Works through the backlog: fetches each survey's predecessor, compares them and saves the report.
-import codec
 import cores
-import format { Flat }
-import json { Json }
-import sha256
+import json
 import system
 import tasks
 import ./archive { Archive }
@@ -12,7 +9,8 @@ import ./baseline { Baseline }
 import ./inbox { Mode }
 import ./outbox { Outbox }
 import ./rebuilds { Rebuilds }
-import ./report { Report, Status }
+import ./report { Status }
+import ./report_files { ReportFile, Source }
 import ./surveys { Survey }
 
 const max_at_once = 4
@@ -80,37 +78,15 @@ fn Reporter.bring_up_to_date(self, label: Str) -> Outcome {
   :done
 }
 
-// Older reports have no `survey_sha256`.
-pub data ReportFile { report: Flat<Report>, survey_sha256: Text? }
-pub ReportFile is Json { is_saved = true }
-
-// The parts of a report's file that say which version of a survey it's of. The size isn't enough,
-// since a survey can be deleted and rebuilt, but older reports have nothing else.
-pub data Source is Json { observations: Int, survey_sha256: Text? }
-
-fn fingerprint(survey: Survey) -> Text { codec.hex(sha256.sha256(json.encode(survey))) }
-
 fn Reporter.is_reported(self, label: Str, survey: Survey) -> Bool {
   saved = @out.load<Source>(:reports, label) catch json.Error(_) { return false }
   saved is some(source) and source.is_of(survey)
-}
-
-pub fn Source.is_of(self, survey: Survey) -> Bool {
-  if @observations != survey.observations.size { return false }
-  reported = @survey_sha256 else return true
-  current = cores.compute(() => fingerprint(survey)) else fail NoAnswer {}
-  reported == current
 }
 
 // Returns the report's file, and a summary for the log.
 fn write_up(survey: Survey, earlier: Baseline?) -> (Text, Text) {
   result = if earlier is some(found) { report.compare(survey, found) } else { report.first(survey) }
   counts = Status.all.map(status => "{result.count(status)} {status.name}")
-  (
-    json.pretty(json.encode(ReportFile {
-      report: Flat(result),
-      survey_sha256: fingerprint(survey),
-    })),
-    (counts + result.warnings.map(each => "{each.name}")).join(", "),
-  )
+  summary = (counts + result.warnings.map(each => "{each.name}")).join(", ")
+  (json.pretty(json.encode(ReportFile.of(result, survey))), summary)
 }

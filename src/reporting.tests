@@ -1,4 +1,6 @@
 // When reports are made and what they hold, by the real main on a simulated machine.
+import codec
+import sha256
 import server/scenarios {
   Peers, becomes_true, checkpoint, read_file, remove_file, run_command, set_peer, start_command,
   wait, write_file,
@@ -8,6 +10,7 @@ import ./machine {
   worker,
 }
 import ./observations
+import ./report { Report }
 import ./uploads { line, whole_run }
 
 with scenarios

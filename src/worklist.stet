@@ -5,7 +5,7 @@ import time
 import ./observations { RunId }
 import ./outbox { Outbox, Shelf }
 import ./report { Report }
-import ./reporting { ReportFile, Source }
+import ./report_files { ReportFile, Source }
 import ./rows
 import ./surveys { Survey }
 
@@ -36,14 +36,14 @@ fn read_runs(out: Outbox, since: time.Date?) -> Saved {
 
   var reports = List<Report>(), sources = Map<RunId, Source>(), waiting = Map<RunId, LogLine>()
   for run in runs_on(:reports, out, since) {
-    file = load_report(run, out) catch e {
+    loaded = load_report(run, out) catch e {
       waiting[run] = "its report is damaged: {e}"
       continue
     }
 
-    ReportFile { report, survey_sha256 } = file else continue  // Someone has just deleted it.
-    sources[run] = Source { observations: report.value.observations, survey_sha256 }
-    reports.push(report.value)
+    file = loaded else continue  // Someone has just deleted it.
+    sources[run] = file.source()
+    reports.push(file.report.value)
   }
 
   for run in runs_on(:surveys, out, since) {
