@@ -4,33 +4,28 @@ import random
 import ./baseline { Baseline, KnownCrack, KnownSidePipe }
 import ./observations { Crack, Entry, Observation, SidePipe, Sight }
 import ./report { Finding, Report, Status }
-import ./samples { date, survey_of }
+import ./samples { survey_of }
+import ./tunnels { Thing, archived, even_joints, landmarks_in, passed_until, turned }
 
-// Something that's in the tunnel today, as seen from the upstream manhole.
-data Thing { cm: Int, sight: Sight }
-
-// `truths` says what has really become of each old crack.
+// `things` are what's there today, as seen from the upstream manhole. `truths` says what has really
+// become of each old crack.
 data Tunnel { earlier: Baseline, things: List<Thing>, truths: Map<Text, Status> }
 
 fn random_tunnel(cm_per_side_pipe: Int, edit rng: random.Rng) -> Tunnel {
   length = rng.between(3000, 12_000)
-  pitch = [100, 150, 250][rng.below(3)]
-  joints = List.filled_by((length - 1) / pitch, i => baseline.Distance((i + 1) * pitch))
-  var things = joints.map(cm => Thing { cm, sight: :joint })
+  joints = even_joints(length, [100, 150, 250][rng.below(3)])
+  side_pipes = List.filled_by(length / cm_per_side_pipe, _ => KnownSidePipe {
+    cm: rng.between(1, length - 1),
+    clock: rng.between(1, 12),
+  })
 
-  var side_pipes = List<KnownSidePipe>()
-  for _ in 0..length / cm_per_side_pipe {
-    pipe = KnownSidePipe { cm: rng.between(1, length - 1), clock: rng.between(1, 12) }
-    things.push(Thing { cm: pipe.cm, sight: :side_pipe(SidePipe { clock: pipe.clock }) })
-    side_pipes.push(pipe)
-  }
-
-  var cracks = List<KnownCrack>(), truths = Map<Text, Status>()
+  var earlier = archived(length, joints, side_pipes)
+  var things = landmarks_in(earlier), truths = Map<Text, Status>()
   for i in 0..length / 500 {
     (cm, grade, clock) = (rng.between(1, length - 1), rng.between(1, 4), rng.between(1, 12))
     truth = [Status.worse, :no_worse, :gone, :new][rng.below(4)]
     if truth is not :new {
-      cracks.push(KnownCrack { id: "c{i}", cm, grade, clock })
+      earlier.cracks.push(KnownCrack { id: "c{i}", cm, grade, clock })
       truths["c{i}"] = truth
     }
 
@@ -38,24 +33,7 @@ fn random_tunnel(cm_per_side_pipe: Int, edit rng: random.Rng) -> Tunnel {
     if truth is not :gone { things.push(Thing { cm, sight: :crack(today) }) }
   }
 
-  earlier = Baseline {
-    tunnel: "fleet",
-    date: date("2025-06-01"),
-    length_cm: length,
-    joints,
-    side_pipes,
-    cracks,
-  }
-
   Tunnel { earlier, things, truths }
-}
-
-fn mirrored(sight: Sight) -> Sight {
-  match sight {
-    :side_pipe(pipe) => :side_pipe(SidePipe { clock: (23 - pipe.clock) % 12 + 1 })
-    :crack(crack) => :crack(Crack { ..crack, clock: crack.clock.map(hour => (23 - hour) % 12 + 1) })
-    else => sight
-  }
 }
 
 // `watched` has the true stretches, from upstream, for which the crawler's whole story arrived.
@@ -69,12 +47,12 @@ table Outage | at_start: Sight? | at_end: Sight? {
   silent     | none             | none
 }
 
-// A shorter silent outage can look just like an overlooked joint, which no program could tell it
-// from, as when the cable falls behind at the same time.
-fn shortest_noticeable(tunnel: Tunnel, slips: [(Int, Int)]) -> Int {
-  pitch = tunnel.earlier.joints[0]
+// A silent outage that's this long always shows in the cable's readings. camera.stet often notices
+// a shorter one too, from a later side pipe or manhole, and camera.tests draws those.
+fn outage_that_always_shows(tunnel: Tunnel, slips: [(Int, Int)]) -> Int {
+  pipe = tunnel.earlier.joints[0]
   behind = slips.sum(((_, by)) => max(-by, 0))
-  if behind == 0 { 2 * pitch + 1 } else { 3 * pitch + behind }
+  if behind == 0 { 2 * pipe + 1 } else { 3 * pipe + behind }
 }
 
 // The cable stretches by up to 2% and slips twice by up to 1.4 m, and one joint in twenty is
@@ -86,22 +64,10 @@ fn crawl(tunnel: Tunnel, is_bad_day: Bool, outage: Outage, edit rng: random.Rng)
   slips = List.filled_by(2, _ => (rng.below(length), rng.between(-140, 140)))
   stop = if is_bad_day { rng.below(length * 2) } else { length }
 
-  var route = tunnel.things
-    .map(thing => if is_uphill {
-      Thing { cm: length - thing.cm, sight: mirrored(thing.sight) }
-    } else {
-      thing
-    })
-    .filter(thing => thing.cm < stop)
-    .sorted_by(thing => thing.cm)
-  route.push(Thing {
-    cm: min(stop, length),
-    sight: if stop < length { :abandoned } else { :manhole },
-  })
-
+  things = if is_uphill { turned(tunnel.things, length) } else { tunnel.things }
   var arrived = List<Observation>(), watched = List<(Int, Int)>()
   var seq = 0, blind_until = 0, clear_from: Int? = 0, instead: Sight? = none
-  for thing in route {
+  for thing in passed_until(stop, things, length) {
     if thing.cm < blind_until or (thing.sight is :joint and rng.below(20) == 0) { continue }
     seq += 1
     if is_bad_day and rng.below(25) == 0 {
@@ -123,7 +89,7 @@ fn crawl(tunnel: Tunnel, is_bad_day: Bool, outage: Outage, edit rng: random.Rng)
 
     clear_from = if loses_view { none } else { thing.cm }
     if loses_view { blind_until = thing.cm + rng.below(800) }
-    if loses_view and outage is :silent { blind_until += shortest_noticeable(tunnel, slips) }
+    if loses_view and outage is :silent { blind_until += outage_that_always_shows(tunnel, slips) }
   }
 
   Trip { entry: if is_uphill { :downstream } else { :upstream }, arrived, watched }
@@ -282,7 +248,8 @@ test "however few the landmarks, a cable that only stretches finds each crack ag
     grade: rng.between(1, 5),
   })
 
-  var things = joints.map(cm => Thing { cm, sight: :joint })
+  earlier = archived(length, joints, cracks: cracks)
+  var things = landmarks_in(earlier)
   var expected = List<(Int, Int)>()
   for crack in cracks {
     if rng.below(3) == 0 { continue }
@@ -291,27 +258,13 @@ test "however few the landmarks, a cable that only stretches finds each crack ag
     expected.push((crack.cm, grade))
   }
 
-  route = things
-      .map(thing => Thing {
-        ..thing,
-        cm: if entry is :upstream { thing.cm } else { length - thing.cm },
-      })
-      .sorted_by(thing => thing.cm)
-    + [Thing { cm: length, sight: :manhole }]
+  route =
+    passed_until(length, if entry is :upstream { things } else { turned(things, length) }, length)
   seen = List.filled_by(route.size, i => Observation {
     seq: i + 1,
     cm: route[i].cm + route[i].cm * stretch / 1000,
     sight: route[i].sight,
   })
-
-  earlier = Baseline {
-    tunnel: "fleet",
-    date: date("2025-06-01"),
-    length_cm: length,
-    joints,
-    side_pipes: [],
-    cracks,
-  }
 
   findings = report.compare(survey_of(seen, entry), earlier).findings
   expect findings.all(each => each.status is not :new)
