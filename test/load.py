@@ -8,7 +8,8 @@ import json
 import os
 import subprocess
 import threading
-import time
+
+from support import SEVERE, count_saved, line, wait_for
 
 LONG, SHORT, CREWS = 100_000, 100, 300  # The tunnels' lengths are in metres.
 archive_is_open = threading.Event()
@@ -25,18 +26,13 @@ def things(metres):
     yield metres * 100, {"type": "manhole"}
 
 
-def line(tunnel, seq, cm, sight):
-    run = {"tunnel": tunnel, "date": "2027-01-07", "run": "a", "entry": "upstream"}
-    return json.dumps({**run, "seq": seq, "cm": cm, **sight}) + "\n"
-
-
 def upload(tunnel, metres):
     """Every crack has gone up a grade. The cable stretches, and slips every 700 m."""
     with open(f"in/{tunnel}.jsonl", "w") as file:
         for seq, (cm, sight) in enumerate(things(metres), 1):
             if sight["type"] == "crack":
                 sight["grade"] += 1
-            file.write(line(tunnel, seq, cm + cm // 100 + 130 * (cm // 70_000), sight))
+            file.write(line(tunnel, sight, seq, cm + cm // 100 + 130 * (cm // 70_000)))
 
 
 class Archive(http.server.BaseHTTPRequestHandler):
@@ -62,22 +58,10 @@ class Archive(http.server.BaseHTTPRequestHandler):
         pass
 
 
-def wait_for(what, seconds, is_true):
-    start = time.monotonic()
-    while not is_true():
-        assert time.monotonic() - start < seconds, f"still waiting for {what}"
-        time.sleep(0.01)
-    print(f"{what}: {time.monotonic() - start:.2f} s")
-
-
-def count(shelf):
-    return sum(name.endswith(".json") for name in os.listdir(f"out/{shelf}"))
-
-
 def send_severe(seq):
     with open("in/urgent.jsonl", "a") as file:
-        file.write(line("urgent", seq, 50 * seq, {"type": "crack", "grade": 5}))
-    wait_for(f"alert {seq}", 20, lambda: count("alerts") == seq)
+        file.write(line("urgent", SEVERE, seq, 50 * seq))
+    wait_for(f"alert {seq}", 20, lambda: count_saved("out/alerts") == seq)
 
 
 server = http.server.ThreadingHTTPServer(("127.0.0.1", int(os.environ["PORT"])), Archive)
@@ -92,13 +76,13 @@ try:
         upload(f"short{crew}", SHORT)
 
     send_severe(1)
-    wait_for("the surveys", 100, lambda: count("surveys") == CREWS + 2)
+    wait_for("the surveys", 100, lambda: count_saved("out/surveys") == CREWS + 2)
     send_severe(2)
-    assert count("reports") == 0
+    assert count_saved("out/reports") == 0
 
     archive_is_open.set()
     send_severe(3)
-    wait_for("the reports", 100, lambda: count("reports") == CREWS + 1)
+    wait_for("the reports", 100, lambda: count_saved("out/reports") == CREWS + 1)
 finally:
     worker.kill()
     worker.wait()

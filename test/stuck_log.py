@@ -1,7 +1,6 @@
 #!/usr/bin/env python3
 """Runs the built worker with logs that are read slowly or not at all, and no archive."""
 import concurrent.futures
-import json
 import os
 import pty
 import re
@@ -11,19 +10,7 @@ import tempfile
 import threading
 import time
 
-SEVERE = {"type": "crack", "grade": 5}
-
-
-def line(tunnel, sight):
-    run = {"tunnel": tunnel, "date": "2027-01-07", "run": "a", "entry": "upstream"}
-    return json.dumps({**run, "seq": 1, "cm": 100, **sight}) + "\n"
-
-
-def wait_for(what, seconds, is_true):
-    start = time.monotonic()
-    while not is_true():
-        assert time.monotonic() - start < seconds, f"still waiting for {what}"
-        time.sleep(0.01)
+from support import SEVERE, count_saved, line, wait_for
 
 
 class Worker:
@@ -55,7 +42,7 @@ class Worker:
             file.write(text)
 
     def alerts(self):
-        return sum(name.endswith(".json") for name in os.listdir(f"{self.top}/out/alerts"))
+        return count_saved(f"{self.top}/out/alerts")
 
     def send_severe(self, tunnel, seconds):
         before = self.alerts()
