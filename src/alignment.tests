@@ -25,12 +25,12 @@ fn places(seen: [Observation]) -> List<Int> {
 
 const every_place: List<Int> = [100, 200, 300, 400, 500, 600, 700, 750, 800, 900, 1000]
 
-test "a cable that stretches doesn't matter" {
+test "every landmark is matched on a cable that stretches" {
   percent = each(98, 100, 102)
   expect places(run_with(cm => cm * percent / 100)) == every_place
 }
 
-test "nor does a slip either way, even by a whole number of pipes" {
+test "every landmark is matched after a slip either way, even by a whole number of pipes" {
   slip = each(-250, -200, -100, -60, -30, 30, 60, 100, 200, 250)
   slip_at = each(50, 350, 720)
   expect places(run_with(cm => if cm > slip_at { cm + slip } else { cm })) == every_place
@@ -56,7 +56,7 @@ test "nothing is matched that's further off than a cable can be" {
   expect places([manhole(1, 600)]).is_empty()
 }
 
-test "either list may be empty" {
+test "nothing is matched if there are no landmarks, or no observations" {
   expect align([], run_with(cm => cm)).is_empty() and places([]).is_empty()
 }
 

@@ -43,7 +43,7 @@ test "the other end is ruled out by far more joints" {
   expect not rule_out(matching([0, 1, 2, 3, 4]), matching([0]), seen, each(false, true))
 }
 
-test "or by two more side pipes, or by one more if it has missed a known one" {
+test "the other end is ruled out by two more side pipes, or by one if it has missed a known one" {
   seen = [joint(1, 100), joint(2, 200), side_pipe(3, 650, 3), side_pipe(4, 750, 3)]
   expect rule_out(matching([2, 3]), matching([0, 1]), seen, false)
   expect rule_out(matching([2]), matching([0, 1]), seen, true)

@@ -5,7 +5,7 @@ const answer = `{"tunnel":"fleet","date":"2025-06-01","length_cm":900,`
 
 fn archive() -> Archive { Archive.at("http://archive.example", 1m) }
 
-test "it asks for the tunnel's last survey before the run" {
+test "the archive is asked for the tunnel's last survey before the run" {
   var http = web.FakeHttp { replies: [web.reply(200, answer)] }
   with Http = edit http { expect archive().fetch(run_id())?.date == date("2025-06-01") }
 
@@ -18,7 +18,7 @@ test "a 404 means that there's no earlier survey" {
   }
 }
 
-test "no other failure does, and nor does a wrong answer" {
+test "any answer but a 404 or the right survey is a failure" {
   reply = each(
     web.reply(403),
     web.reply(410),

@@ -202,7 +202,7 @@ fn notices_hidden_failure(seed: u64) -> Bool {
   not plan.covers_any_of(failure, edit rng)
 }
 
-test "nor is a failure covered if the cable slipped there, and a later landmark shows it" {
+test "a failure during a slip isn't covered, if a later landmark shows it" {
   set_time_limit(120s)
   expect seeds_that_fail(2000, notices_hidden_failure) == []
 }

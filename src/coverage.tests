@@ -30,7 +30,7 @@ test "a run that stops short is trusted only as far as its cable" {
   expect covered_by(whole_run()[..6]) == [(0, 3000 - 360)]
 }
 
-test "and no further than its last landmark" {
+test "a run that stops short covers nothing past its last landmark" {
   expect covered_by(with_fifth(:abandoned)[..5]) == [(0, 2000)]
 }
 
@@ -39,7 +39,7 @@ test "a missing observation leaves a gap, with a margin on both sides" {
   expect covered_by(whole_run()[1..]) == [(1320, length)]
 }
 
-test "so does a lost view" {
+test "a lost view leaves a gap in what's covered" {
   expect covered_by(with_fifth(:view_lost)) == [(0, 2000), (3360, length)]
 }
 

@@ -68,7 +68,7 @@ fn run_with_bad_line() -> Text {
   whole_run("a").join("").replace(`"grade":4`, `"grade":3`) + bad_clock
 }
 
-test "the alert for a line that can't be read holds back its upload's report too" {
+test "a report waits for the alert for its upload's unreadable crack" {
   with_machine(() => {
     _ = start_command(worker())
     wait(1s)
@@ -82,7 +82,7 @@ test "the alert for a line that can't be read holds back its upload's report too
   })
 }
 
-test "whatever fails, that alert comes before the survey, and before an exit code of 0" {
+test "whatever fails, an unreadable crack's alert comes before the survey, and an exit code of 0" {
   with_machine(() => {
     write_file("in/a.jsonl", run_with_bad_line())
     result = simulate(() => run_command("{worker()} --once --archive-timeout 10s"))

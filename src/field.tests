@@ -138,12 +138,12 @@ test "what's called covered or gone was really watched" (seed: u64, is_bad_day: 
   expect claims_only_what_was_watched(seed, is_bad_day, job)
 }
 
-test "however the crawler tells of losing its view, and if it doesn't" {
+test "only what was watched is covered, however the crawler tells of a lost view, or doesn't" {
   job = Job { outage: each(Outage.all) }
   for seed in 0..300 { expect claims_only_what_was_watched(u64(seed), true, job) }
 }
 
-test "even where a run's only joint matched from the wrong end, and not from the right one" {
+test "only what was watched is covered, though a run's only joint matches just from the wrong end" {
   expect claims_only_what_was_watched(4458, true, Job { street: :empty, names_wrong_end: true })
 }
 
@@ -156,12 +156,12 @@ test "a report warns if the crew named the wrong end" (seed: u64, is_bad_day: Bo
   expect warns_of_wrong_end(seed, is_bad_day, job)
 }
 
-test "even on a bad day, in a tunnel with a side pipe that the archive doesn't know" {
+test "a wrong end is warned of on a bad day, with a side pipe that the archive doesn't know" {
   job = Job { street: each(Street.all), has_new_side_pipe: true }
   for seed in 0..500 { expect warns_of_wrong_end(u64(seed), true, job) }
 }
 
-test "and where the camera silently missed a known side pipe as well" {
+test "a wrong end is warned of if one side pipe is new, and the camera silently missed another" {
   job = Job { outage: :silent, has_new_side_pipe: true }
   expect warns_of_wrong_end(each(101_236, 101_547), true, job)
 }
@@ -204,11 +204,11 @@ test "no crack that's still there is called gone" (seed: u64, is_bad_day: Bool, 
   expect verdicts(seed, is_bad_day, job).all(((truth, said)) => said != :gone or truth == :gone)
 }
 
-test "nor is one whose sighting went to its neighbour, in an alignment that's out by a pipe" {
+test "a crack isn't gone if an alignment that's out by a pipe gave its sighting to its neighbour" {
   expect verdicts(637, true).all(((truth, said)) => said != :gone or truth == :gone)
 }
 
-test "nor is one that the alignment puts further off than the cable can be" {
+test "a crack isn't gone if the alignment puts its sighting further off than the cable can be" {
   expect verdicts(each(1479, 12_259), true, Job { street: :quiet })
     .all(((truth, said)) => said != :gone or truth == :gone)
 }

@@ -57,7 +57,7 @@ test "a reader that keeps taking lines loses none, however far behind it is" {
   expect written == List.filled_by(logged, i => "{i}")
 }
 
-test "one that stops has about a megabyte kept for it" {
+test "a reader that stops has about a megabyte of lines kept for it" {
   (_, written) = lines_read([
     Round { early: 1, pause: 0, late: 0, taken: 1 },
     Round { early: 0, pause: 10, late: 15, taken: 0 },

@@ -12,7 +12,7 @@ with Peers = FakeArchive {}
 
 // ## Starting
 
-test "it refuses a missing inbox, a bad address, and a folder that another worker is using" {
+test "a worker refuses a missing inbox, a bad address, and a folder that another is using" {
   with_machine(() => {
     expect run_command(worker().replace("--inbox in", "--inbox nowhere")).exit_code == 2
     expect run_command("--inbox in --out out --archive nowhere").exit_code == 2
@@ -51,7 +51,7 @@ test "alerts and assembly carry on while every call to the archive is stuck" {
   })
 }
 
-test "with --once too, an alert doesn't wait for the archive" {
+test "with --once, an alert doesn't wait for the archive" {
   with_machine(() => {
     set_peer("archive", :stall)
     write_file("in/a.jsonl", whole_run("a").join(""))

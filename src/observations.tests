@@ -46,7 +46,7 @@ test "grades 4 and 5 are severe" (crack: Crack) {
 
 test "a run's label reads back" (id: RunId) { expect RunId.from_label(id.label()) == id }
 
-test "other names aren't labels" {
+test "a name that no run has isn't read as a label" {
   label = each("", "notes", "t.2027-02-30.a.upstream", "t.2027-01-07.a.upstream copy")
   expect RunId.from_label(label) is none
   expect RunId.from_label("._t.2027-01-07.a.upstream") is none

@@ -19,12 +19,12 @@ test "a crack matches within 30 cm" {
   expect pair([known_at(100)], [seen_at(each(69, 131))]) == [none]
 }
 
-test "of two that could match, only the nearer does" {
+test "of two cracks that could match, only the nearer does" {
   expect pair([known_at(100)], [seen_at(80), seen_at(105)]) == [1]
   expect pair([known_at(80), known_at(105)], [seen_at(100)]) == [none, 0]
 }
 
-test "ties leave neither crack out" {
+test "a tie between matches leaves neither crack out" {
   expect pair([known_at(100), known_at(100)], [seen_at(100), seen_at(100)]) == [0, 1]
 }
 

@@ -144,7 +144,7 @@ test "whatever fails as a deleted survey is made again, it ends up whole" {
   })
 }
 
-test "a damaged survey that only its report was waiting for is rebuilt too, once it's deleted" {
+test "a survey that only the reporting job found damaged is rebuilt once it's deleted" {
   with_machine(() => {
     process = start_command("{worker()} --patience 20s")
     write_file("in/1.jsonl", whole_run("a")[..2].join(""))

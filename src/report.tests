@@ -83,7 +83,7 @@ test "nothing is gone if the crew named the wrong end, and a side pipe shows it"
   expect not summary(report).contains("gone")
 }
 
-test "nor if a side pipe that's been put in since happens to fit the wrong end" {
+test "nothing is gone if a side pipe that's been put in since happens to fit the wrong end" {
   // The crawler went in upstream, and never got near "growing".
   seen = [crack(1, 500, 3), joint(2, 1000), side_pipe(3, 1520, 10)]
   report = compare(survey_of(seen, :downstream), earlier())
@@ -148,7 +148,7 @@ test "if only the other end fits, a worse crack is found from there, and nothing
   expect report.survey.entry == :upstream and report.measured_from == :upstream
 }
 
-test "with the right end named, that run covers the tunnel" {
+test "with the right end named, a run of a lopsided tunnel covers all of it" {
   report = compare(survey_of(lopsided_run(), :downstream), lopsided_tunnel())
   expect summary(report) == "worse A 240, gone B 1250" and report.warnings.is_empty()
   expect report.covered == [Span { from_cm: 0, to_cm: 3000 }]
@@ -160,7 +160,7 @@ test "the crew's end stands if the run is disputed" {
   expect summary(report) == "new - 2760, unseen A 240, unseen B 1250"
 }
 
-test "or if there are no side pipes to tell the ends apart" {
+test "the crew's end stands if there are no side pipes to tell the ends apart" {
   report = compare(
     survey_of(renumbered(lopsided_run().filter(each => each.sight is not :side_pipe(_)))),
     Baseline { ..lopsided_tunnel(), side_pipes: [] },
@@ -191,7 +191,7 @@ test "in a plain tunnel, a crack is gone only if it's gone whichever end the cra
   expect right.warnings == [:end_unconfirmed] and wrong.warnings == [:end_unconfirmed]
 }
 
-test "and a run that stops short has covered only what it would have from both" {
+test "in a plain tunnel, a run that stops short covers only what it would from both ends" {
   seen = [joint(1, 1000), joint(2, 2000), joint(3, 3000)]
   report = compare(survey_of(seen, each(:upstream, :downstream)), plain_tunnel())
   expect report.covered == [Span { from_cm: 1360, to_cm: 2640 }]
@@ -212,7 +212,7 @@ test "nothing is gone if the crawler saw no landmarks on its way" {
   expect summary(report) == "unseen steady 500, unseen mended 1500, unseen growing 3300"
 }
 
-test "nor where it stopped seeing them for a while" {
+test "nothing is gone where the crawler stopped seeing landmarks for a while" {
   var tunnel = earlier()
   tunnel.side_pipes.push(KnownSidePipe { cm: 3500, clock: 4 })
   seen = [side_pipe(1, 2500, 2), joint(2, 3000), side_pipe(3, 3500, 4), manhole(4, 4000)]
@@ -221,7 +221,7 @@ test "nor where it stopped seeing them for a while" {
   expect summary(report) == "unseen steady 500, unseen mended 1500, gone growing 3300"
 }
 
-test "even if a slip would explain the missing joints just as well" {
+test "nothing is gone among missing joints, even if a slip would explain them just as well" {
   places = List.filled_by(39, i => baseline.Distance(100 * (i + 1)))
   tunnel = Baseline {
     ..earlier(),
@@ -243,7 +243,7 @@ fn downhill_with(sight: observations.Sight, cm: observations.Reading) -> List<Ob
   renumbered(seen)
 }
 
-test "nor just before its view came back, or just after the crew gave up" {
+test "nothing is gone just before the view came back, or just after the crew gave up" {
   seen = each(downhill_with(:view_back, 1900), downhill_with(:abandoned, 1100))
   expect summary(compare(survey_of(seen), earlier())).contains("unseen mended")
 }

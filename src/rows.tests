@@ -69,7 +69,7 @@ test "an old crack gets the first of worse, no_worse, gone and unseen that any r
     == [said[min(i, j)].status]
 }
 
-test "its row has the highest grade, each sighting, and each warning once" {
+test "an old crack's row has the highest grade, each sighting, and each warning once" {
   reports = [
     report_of(run_a, [matched("A", 100, 3, (2, 4), 7)], [:incomplete]),
     report_of(run_b, [unseen("A", 100, 3, 2)], [:incomplete, :disputed]),
@@ -157,12 +157,12 @@ test "a new crack joins an earlier one within 30 cm, on the same wall" {
   expect if joins { rows == ["100 a#1 b#1"] } else { rows.size == 2 }
 }
 
-test "the nearest pairs go first, even if that leaves cracks out" {
+test "the nearest new cracks are joined first, even if that leaves others out" {
   expect joined([with_new(run_a, [100, 130]), with_new(run_b, [155, 120])])
     == ["100 a#1", "130 a#2 b#2", "155 b#1"]
 }
 
-test "ties go to the row made first, and then the crack listed first" {
+test "a tie between new cracks goes to the row made first, and then the crack listed first" {
   expect joined([with_new(run_a, [120, 100]), with_new(run_b, [110])]) == ["100 a#2", "120 a#1 b#1"]
   expect joined([with_new(run_a, [110]), with_new(run_b, [120, 100])]) == ["100 b#2", "110 a#1 b#1"]
   expect joined([with_new(run_a, [100, 100]), with_new(run_b, [100, 100, 100])])

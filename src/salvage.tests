@@ -30,7 +30,7 @@ test "wherever a line breaks off, what's sent next is read" {
   }
 }
 
-test "a line that has lost only its ending is read too" {
+test "a line that has lost only its ending is read, and so is the next" {
   expect numbers_in(crack_text(1) + each("", "\r", "\0\0") + crack_text(2)) == [1, 2]
 }
 
@@ -140,7 +140,7 @@ test "whatever its comments and stray bytes, a severe crack is found once and a 
 
 // A comment with `{` and then `/*` reads just like a line that broke off in it, and then another.
 // So such comments are tried here, where a suspect too many is no fault.
-test "and a severe one that arrived whole is found, however the upload broke around it" {
+test "a severe crack that arrived whole is found, however the upload broke around it" {
   set_time_limit(120s)
   for seed in 0..1000 {
     var rng = random.new(u64(seed))

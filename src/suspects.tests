@@ -36,7 +36,7 @@ test "a severe crack with a bad field gets one alert, however often it comes" {
   })
 }
 
-test "so does one whose note isn't UTF-8, and another byte there makes another alert" {
+test "a severe crack whose note isn't UTF-8 gets an alert, and another byte there makes another" {
   with_machine(() => {
     start = bad_clock.replace(`"clock":0}`, `"clock":12,"note":"`)
     _ = upload_unreadable("a.jsonl", concat([start, [0xB0], "\"}\n"]))
@@ -47,7 +47,7 @@ test "so does one whose note isn't UTF-8, and another byte there makes another a
   })
 }
 
-test "so does one inside a broken line, and one whose grade isn't a number" {
+test "an unreadable crack gets an alert inside a broken line, or if its grade isn't a number" {
   with_machine(() => {
     first = object("a1", `"seq":1,"cm":10.5,"type":"crack","grade":4`)
     second = object("a1", `"seq":2,"cm":300,"type":"crack","grade":"4"`)
@@ -57,7 +57,7 @@ test "so does one inside a broken line, and one whose grade isn't a number" {
   })
 }
 
-test "a mild crack, a side pipe and a crack that breaks off get none" {
+test "an unreadable mild crack or side pipe gets no alert, and nor does a crack that breaks off" {
   with_machine(() => {
     lines = [
       object("a1", `"seq":1,"cm":240,"type":"crack","grade":3,"clock":0`),
@@ -69,7 +69,7 @@ test "a mild crack, a side pipe and a crack that breaks off get none" {
   })
 }
 
-test "one with no grade gets an alert, and its tunnel's name can't choose the file" {
+test "a crack with no grade gets an alert, and its tunnel's name can't choose the file" {
   with_machine(() => {
     text = object("a1", `"seq":1,"cm":240,"type":"crack"`, "../TQ3180/1201")
     expect upload_unreadable("a.jsonl", "{text}\n").contains("SEVERE")
