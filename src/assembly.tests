@@ -2,7 +2,9 @@
 import server/scenarios {
   Peers, becomes_true, read_file, remove_file, run_command, start_command, wait, write_file,
 }
-import ./machine { FakeArchive, names_in, saved, survey_file, with_machine, work_once, worker }
+import ./machine {
+  FakeArchive, label, names_in, saved, survey_file, with_machine, work_once, worker,
+}
 import ./uploads { joints, line, severe }
 
 with scenarios
@@ -44,6 +46,17 @@ test "a line that breaks off, and is sent again onto the same file, is alerted a
     expect becomes_true(1s, () => names_in("alerts").size == 1 and saved("a") == [1, 2, 3])
     wait(1m)
     expect process.stderr().count("SEVERE") == 1
+  })
+}
+
+test "a crack that's sent again onto a broken line, and in another file, counts once" {
+  with_machine(() => {
+    crack = line("a", 2, 240, severe)
+    write_file("in/a.jsonl", joints("a", [1]) + crack.cut_text(`"a"`).0 + crack)
+    write_file("in/b.jsonl", joints("a", [3]).replace("\n", "\r\n") + crack.trim_end())
+    work_once()
+    expect names_in("alerts") == ["{label("a")}.seq2.cm240.grade5.clock12"]
+    expect saved("a") == [1, 2, 3]
   })
 }
 

@@ -1,7 +1,10 @@
 // Alerts for cracks that can't be read, from the real main on a simulated machine.
 import json { Json }
-import server/scenarios { Peers, main_host, read_file, run_command, write_file }
-import ./machine { FakeArchive, file_on, names_in, with_machine, work_once, worker }
+import server/scenarios { Peers, main_host, read_file, run_command, set_peer, write_file }
+import ./machine {
+  FakeArchive, file_on, header, label, names_in, run_worklist, saved, waiting_in, with_machine,
+  work_once, worker,
+}
 import ./uploads { bad_clock, line, object }
 
 with scenarios
@@ -109,6 +112,23 @@ test "a comment or a stray byte doesn't cost a severe crack its alert, or give a
     owed = if grade == 5 { 1 } else { 0 }
     expect upload_unreadable("a.jsonl", bytes).count("SEVERE") == owed
     expect unreadable_alerts().size == owed and names_in("alerts").size == owed
+  })
+}
+
+// It looks just like a line that broke off in its comment, with another sent after it.
+test "a severe crack that's quoted after a mild line's last brace gets an alert" {
+  with_machine(() => {
+    quoted = `{"type":"crack","grade":5}`
+    mild = line("a", 1, 100, `"crack","grade":2,"clock":3`).trim_end()
+    write_file("in/a.jsonl", "{mild} // was {quoted}\n")
+    set_peer("archive", :down)
+    result = run_command("{worker()} --once")
+    expect result.exit_code == 1 and result.stderr.count("SEVERE") == 1
+    expect unreadable_alerts().map(alert => alert.line) == [quoted]
+    expect names_in("alerts").size == 1 and saved("a") == [1]
+
+    listed = run_worklist()
+    expect listed.exit_code == 1 and listed.stdout == header and waiting_in(listed) == [label("a")]
   })
 }
 

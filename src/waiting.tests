@@ -10,6 +10,7 @@ import ./machine {
   saved, survey_file, verdict, waiting_in, with_machine, work_once, worker,
 }
 import ./observations
+import ./report { Report }
 import ./samples { gone, matched, report_of }
 import ./surveys { Survey }
 import ./uploads { line, whole_run }
@@ -82,6 +83,25 @@ test "a run isn't waiting if its report is of its survey, or the survey has been
     }
 
     expect run_worklist() == whole_run_listing("gone")
+  })
+}
+
+test "a run whose report has no survey_sha256 is waiting if its survey has another size" {
+  with_machine(() => {
+    for (tunnel, size) in [("t", 1), ("u", 2)] {
+      older = Report {
+        ..report_of(label("a", tunnel), [gone("B", 1250, 12, 1)]),
+        observations: size,
+      }
+
+      write_file(report_file("a", tunnel), json.encode(older))
+      save_survey_of_one_joint(label("a", tunnel))
+    }
+
+    result = run_worklist()
+    expect result.exit_code == 1 and waiting_in(result) == [label("a", "u")]
+    expect result.stdout
+      == "{header}unseen,u,B,1250,upstream,12,1,,,\ngone,t,B,1250,upstream,12,1,,,\n"
   })
 }
 

@@ -172,6 +172,32 @@ test "a crack that's gone by one run is unseen if another may have seen it" {
   })
 }
 
+test "twins, odd ids and a gone that wasn't covered each get the right row" {
+  with_machine(() => {
+    mended = [
+      gone("A", 100, 3, 2),
+      gone("A", 100, 3, 2),
+      gone("=1+1", 2900, 9, 4),
+      gone("by the\nbend", 2000, 6, 1),
+    ]
+    partial = [
+      matched("A", 100, 3, (2, 3), 7),
+      unseen("=1+1", 2900, 9, 4),
+      unseen("A", 100, 3, 2),
+      unseen("by the\nbend", 2000, 6, 1),
+    ]
+    save_report(report_of("t.2027-01-07.a.upstream", mended, covered: (0, 2500)))
+    save_report(report_of("t.2027-01-07.b.downstream", partial, [:incomplete], (0, 500)))
+    expect run_worklist() == listing("""
+      worse,t,A,100,upstream,3,2,3,2027-01-07.b.downstream#7,incomplete
+      unseen,t,=1+1,2900,upstream,9,4,,,incomplete
+      unseen,t,A,100,upstream,3,2,,,incomplete
+      gone,t,"by the
+      bend",2000,upstream,6,1,,,incomplete
+      """)
+  })
+}
+
 test "an old crack with a lookalike 280 cm away is unseen, in its report and in the worklist" {
   with_machine(() => {
     sights: List<(Int, Text)> = [
