@@ -158,6 +158,10 @@ fn difference(known: KnownCrack, sighting: Sighting) -> Int {
 // Whether a known crack that has no match may have been seen all the same. Sightings that have a
 // match count too, since an alignment that's out by a pipe can give a crack to its neighbour. An
 // alignment can also be further out than the cable, so either of them may put the sighting near.
+//
+// Allowing the alignment only 2.5 m would call about 2% more of the mended cracks gone. But in
+// 15,000 runs on badly slipping cables, it also called four gone that were still there, against
+// none with the whole margin.
 pub fn has_lookalike(cm: Int, clock: Hour?, sightings: [Sighting]) -> Bool {
   sightings.any(sighting => {
     is_near_by_cable = (sighting.reading - cm).abs() <= cable.max_error(sighting.reading)
