@@ -33,6 +33,7 @@
 - Both versions of a disputed observation are kept, reported and, if severe, alerted.
 - A damaged survey is left alone and logged. A sound one that's deleted is made again only when one of its run's uploads is next read, as when one arrives or changes, or the worker starts. The others are then read again too, one at a time, so a short `--patience` can give an `incomplete` report meanwhile.
 - A report's `survey_sha256` says which version of its survey it's of. A report that has none is out of date only if the number of observations has changed.
+- Only one worker can use an out folder at a time.
 - The archive is only read, and someone else files new surveys in it. At most four are fetched at once, and a failed fetch is tried again after 30 s, for as long as it takes.
 - `--once` reports incomplete runs without waiting, tries everything just once, and doesn't exit until its log is written.
 - No work waits for the log to be read, and a reader that keeps taking lines loses none, however slow it is.
@@ -66,5 +67,5 @@
 - Old cracks share a row if they have the same `id`, `cm`, `clock` and `previous_grade`. If one report lists several such twins, they're paired across runs in the order listed.
 - A `gone` outside its own report's `covered`, which the worker never writes, counts as `unseen`.
 - A `new` row keeps its first crack's `cm` and `clock`, and later ones are measured from that. The nearest pairs are joined first, and ties go to the row made first and then the crack listed first. A new crack in a `disputed`, `poorly_aligned` or `no_earlier_survey` report never shares a row.
-- A row with no `grade` is ranked by its `previous_grade`, and one with neither, which the worker never writes, comes after those that have one. Rows of one grade go by status, tunnel, `cm` and the row's text. With `--by-grade`, the `worse` rows and those printed as `gone` each keep their usual order.
+- A row with no `grade` is ranked by its `previous_grade`, and one with neither, which the worker never writes, ends its group. Rows of one grade go by status, tunnel, `cm` and the row's text. With `--by-grade`, the `worse` rows and those printed as `gone` each keep their usual order.
 - Only a field with a comma, a quote or a line break is quoted.
